@@ -1,0 +1,41 @@
+// The order in which things happen in a lesson.
+import ./birds { Facing }
+
+pub const lamps_to_light = 3
+const tries_per_turn = 2
+
+// `facing` is the way that the player's row faces, and `is_played` is false where they only listen.
+pub table Phase | facing: Facing | is_played: Bool {
+  along         | :left          | true
+  backward      | :right         | true
+  answer        | :right         | false
+  melody        | :right         | false
+}
+
+// Each clean pass with the birds lights a lamp. `misses` counts the tries since they turned.
+pub data Standing { phase: Phase = :along, lamps: Int = 0, misses: Int = 0 }
+
+// Where the player stands after a pass through the line, or none if the lesson is over.
+pub fn Standing.after(self, is_clean: Bool) -> Standing? {
+  // Only playing the line backward makes the birds sing it that way, and only that brings the
+  // melody.
+  claim (result?.phase == :answer) == (@phase == :backward and is_clean)
+  claim (result?.phase == :melody) == (@phase == :answer)
+  claim (result is none) == (@phase == :melody)
+
+  match @phase {
+    :along if not is_clean => self
+    :along if @lamps + 1 < lamps_to_light => Standing { lamps: @lamps + 1 }
+    :along => Standing { phase: :backward, lamps: lamps_to_light }
+    :backward if is_clean => Standing { ..self, phase: :answer }
+    :backward => @after_miss()
+    :answer => Standing { ..self, phase: :melody }
+    :melody => none
+  }
+}
+
+// Someone who has lost the line hears it again, and one clean pass turns the birds once more.
+fn Standing.after_miss(self) -> Standing {
+  if @misses + 1 < tries_per_turn { return Standing { ..self, misses: @misses + 1 } }
+  Standing { phase: :along, lamps: lamps_to_light - 1 }
+}

@@ -1,0 +1,59 @@
+// One pass through a line, laid out in time: the birds' walk if they turn, a count of four, the
+// line itself, and a breath. Times are milliseconds on the clock by which sounds are played.
+import ./birds { Glyph, Note, beats_in, notes }
+import ./course { Phase }
+import ./judge { Pace, Span }
+
+pub const walk_beats = 8
+pub const count_beats = 4
+const breath_beats = 2
+
+pub data Round { row: List<Glyph>, pace: Pace, previous: Phase, phase: Phase, start: Int }
+
+pub fn Round.has_walk(self) -> Bool { @previous.facing != @phase.facing }
+
+// The time at which one of the round's beats falls.
+pub fn Round.time_of(self, beat: Int) -> Int { @start + beat * @pace.beat }
+
+pub fn Round.count_start(self) -> Int {
+  if @has_walk() { @time_of(walk_beats) } else { @start }
+}
+
+pub fn Round.line_start(self) -> Int {
+  @count_start() + (if @phase.is_played { count_beats * @pace.beat } else { 0 })
+}
+
+pub fn Round.line_length(self) -> Int { beats_in(@row) * @pace.beat }
+
+pub fn Round.line_end(self) -> Int { @line_start() + @line_length() }
+
+// By this time the last note has to have been let go, so the pass can be judged.
+pub fn Round.deadline(self) -> Int { @line_end() + @pace.half_beat() }
+
+pub fn Round.end(self) -> Int { @line_end() + breath_beats * @pace.beat }
+
+pub fn Round.notes(self) -> List<Note> { notes(@row, @phase.facing) }
+
+// What the player has to play, timed from the start of the line.
+pub fn Round.targets(self) -> List<Span> {
+  @notes().map(note => Span { from: note.start * @pace.beat, to: note.end() * @pace.beat })
+}
+
+// The first beat of this round's pulse that falls at `time` or later.
+pub fn Round.beat_from(self, time: Int) -> Int {
+  claim time <= result < time + @pace.beat
+  claim (result - @start) % @pace.beat == 0
+
+  @time_of((time - @start).ceil_div(@pace.beat))
+}
+
+// `earliest` is the first moment for which a sound can still be scheduled.
+pub fn Round.followed_by(self, phase: Phase, earliest: Int) -> Round {
+  // If the page has been held up, the next round waits for a later beat. So its warning is never
+  // cut short, and the pulse never stumbles.
+  claim result.start >= earliest and result.start >= @end()
+  claim (result.start - @start) % @pace.beat == 0 and result.pace == @pace
+  claim result.previous == @phase and result.phase == phase and result.row == @row
+
+  Round { ..self, previous: @phase, phase, start: @beat_from(max(@end(), earliest)) }
+}
