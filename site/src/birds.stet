@@ -22,6 +22,8 @@ pub table Pitch | semitones: Int {
 
 pub data Glyph { bird: Bird, pitch: Pitch }
 
+pub type Row = List<Glyph> where it.size > 0
+
 // A row is read from the end that its birds face. They are carved facing left.
 pub type Facing = left | right
 

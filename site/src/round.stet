@@ -1,6 +1,6 @@
 // One pass through a line, laid out in time: the birds' walk if they turn, a count of four, the
 // line itself, and a breath. Times are milliseconds on the clock by which sounds are played.
-import ./birds { Glyph, Note, beats_in, notes }
+import ./birds { Note, Row, beats_in, notes }
 import ./course { Phase }
 import ./judge { Pace, Span }
 
@@ -8,7 +8,7 @@ pub const walk_beats = 8
 pub const count_beats = 4
 const breath_beats = 2
 
-pub data Round { row: List<Glyph>, pace: Pace, previous: Phase, phase: Phase, start: Int }
+pub data Round { row: Row, pace: Pace, previous: Phase, phase: Phase, start: Int }
 
 pub fn Round.has_walk(self) -> Bool { @previous.facing != @phase.facing }
 

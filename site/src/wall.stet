@@ -1,8 +1,8 @@
 // The inscription. Each bird stands for a word and a pitch. As it is carved, the wall is a lament.
 // The words and the tunes were written from the other end, where they make a morning song.
-import ./birds { Bird, Facing, Glyph, Pitch }
+import ./birds { Bird, Facing, Glyph, Pitch, Row }
 
-pub data Line { row: List<Glyph>, as_carved: Text, turned: Text }
+pub data Line { row: Row, as_carved: Text, turned: Text }
 
 pub fn Line.reading(self, facing: Facing) -> Str {
   if facing == :left { @as_carved } else { @turned }
@@ -16,7 +16,7 @@ fn words_in(sentence: Str) -> List<Text> {
   bare.split(' ').list().map(word => "{word}")
 }
 
-fn row_of(birds: [Bird], pitches: [Pitch]) -> List<Glyph> {
+fn row_of(birds: [Bird], pitches: [Pitch]) -> Row {
   List.filled_by(birds.size, i => Glyph { bird: birds[i], pitch: pitches[i] })
 }
 

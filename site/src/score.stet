@@ -1,0 +1,119 @@
+// Everything that is heard in a round.
+import ./birds { beats_in }
+import ./cue { Cue, Pan, Sound, pan_of }
+import ./judge { Span }
+import ./melody
+import ./round { Round, count_beats, walk_beats }
+
+// The birds walk off to the left, shuffle round there, and file back across.
+const walk_pans: [Pan; 8] = [15, -15, -45, -70, -70, -40, 0, 40]
+const reading_end: Pan = 50
+
+pub fn cues_for(round: Round) -> List<Cue> {
+  // When the birds turn, a footstep falls on each beat from twelve to five beats before the line.
+  claim if round.has_walk() and round.phase.is_played {
+    every i in 0..8 {
+      result[i].sound is :step(_) and is_ahead_by(result[i], 12 - i, round)
+    }
+  }
+
+  // The last four beats are counted, by stamps if the line is to be played backward, or else claps.
+  spec walk_cues = if round.has_walk() { 10 } else { 0 }
+  claim if round.phase.is_played {
+    every i in 0..4 {
+      cue = result[walk_cues + i]
+      is_right_sound = if round.phase == :backward {
+        cue.sound is :stamp(_)
+      } else {
+        cue.sound is :clap(_)
+      }
+
+      is_right_sound and is_ahead_by(cue, 4 - i, round)
+    }
+  }
+
+  // The notes that the player is judged against are just those that the birds sing.
+  claim if round.phase == :along { ends_by_singing(result, round.targets(), round.line_start()) }
+
+  // While the line is being played backward, nothing sings it.
+  claim if round.phase == :backward {
+    every cue in result {
+      cue.sound is :step(_) | :scrape | :stamp(_) | :pulse | :drone
+    }
+  }
+
+  match round.phase {
+    :along => lead_in(round) + backing(round) + singing(round)
+    :backward => lead_in(round) + backing(round)
+    :answer => singing(round) + melody.harp(round)
+    :melody => melody.flute(round) + melody.harp(round)
+  }
+}
+
+spec fn is_ahead_by(cue: Cue, beats: Int, round: Round) -> Bool {
+  cue.at >= round.start and cue.at == round.line_start() - beats * round.pace.beat
+}
+
+spec fn ends_by_singing(cues: [Cue], targets: [Span], line_start: Int) -> Bool {
+  others = cues.size - targets.size
+  others >= 0
+    and (every i in 0..others { cues[i].sound is not :song(_, _) })
+    and every i, target in targets {
+      cue = cues[others + i]
+      cue.sound is :song(_, _)
+        and cue.at == line_start + target.from
+        and cue.length == target.to - target.from
+    }
+}
+
+fn lead_in(round: Round) -> List<Cue> {
+  if round.has_walk() { footsteps(round) + shuffle(round) + count(round) } else { count(round) }
+}
+
+// The steps climb as the birds turn, and sink as they turn back, so one speaker can tell which it
+// is.
+fn footsteps(round: Round) -> List<Cue> {
+  List.filled_by(walk_beats, beat => Cue {
+    sound: :step(if round.phase == :along { walk_beats - 1 - beat } else { beat }),
+    at: round.time_of(beat),
+    pan: walk_pan(round, beat),
+  })
+}
+
+fn shuffle(round: Round) -> List<Cue> {
+  [3, 4].map(beat => Cue { sound: :scrape, at: round.time_of(beat), pan: walk_pan(round, beat) })
+}
+
+fn walk_pan(round: Round, beat: Int) -> Pan {
+  if round.phase == :along { -walk_pans[beat] } else { walk_pans[beat] }
+}
+
+// Wooden claps count in a line as it was carved, and stone stamps count in a turned one.
+fn count(round: Round) -> List<Cue> {
+  is_turned = round.phase.facing == :right
+  List.filled_by(count_beats, beat => Cue {
+    sound: if is_turned { :stamp(beat == count_beats - 1) } else { :clap(beat == count_beats - 1) },
+    at: round.count_start() + beat * round.pace.beat,
+    pan: if is_turned { reading_end } else { -reading_end },
+  })
+}
+
+// An even pulse lets rests be counted, and says nothing about where they are.
+fn backing(round: Round) -> List<Cue> {
+  drone = Cue { sound: :drone, at: round.start, length: round.end() - round.start }
+  pulse = List.filled_by(beats_in(round.row), beat => Cue {
+    sound: :pulse,
+    at: round.line_start() + beat * round.pace.beat,
+  })
+
+  pulse + [drone]
+}
+
+fn singing(round: Round) -> List<Cue> {
+  round.notes().map(note => Cue {
+    sound: :song(note.bird, note.pitch),
+    at: round.line_start() + note.start * round.pace.beat,
+    length: note.bird.sung * round.pace.beat,
+    pan: pan_of(note, round),
+  })
+}

@@ -1,0 +1,34 @@
+import ./course { Phase }
+import ./wall { lines }
+
+// The third line is a chick, a vulture, a chick and an owl, which take six beats of 450 ms.
+fn heard(previous: Phase, phase: Phase, is_wanted: fn(Sound) -> Bool) -> List<Cue> {
+  round = Round { row: lines[2].row, pace: :steady, previous, phase, start: 0 }
+  cues_for(round).filter(cue => is_wanted(cue.sound))
+}
+
+test "the birds sing from left to right, and from right to left once they have turned" {
+  forward = heard(:along, :along, sound => sound is :song(_, _))
+  expect forward.map(cue => (cue.at, cue.pan)) == [(1800, -58), (2250, -35), (3150, 11), (3600, 46)]
+  turned = heard(:backward, :answer, sound => sound is :song(_, _))
+  expect turned.map(cue => (cue.at, cue.pan)) == [(0, 46), (900, 11), (1800, -35), (2250, -58)]
+}
+
+test "footsteps climb as the birds turn, sink as they turn back, and aren't heard otherwise" {
+  turning = heard(:along, :backward, sound => sound is :step(_)).map(cue => cue.sound)
+  expect turning == List.filled_by(8, height => Sound.step(height))
+  expect heard(:backward, :along, sound => sound is :step(_)).map(cue => cue.sound)
+    == turning.reversed()
+  expect heard(:along, :along, sound => sound is :step(_) | :stamp(_)).is_empty()
+}
+
+test "the pulse under a turned line is even" {
+  pulse = heard(:backward, :backward, sound => sound == :pulse)
+  expect pulse.map(cue => cue.at) == [1800, 2250, 2700, 3150, 3600, 4050]
+}
+
+test "the hidden melody is the line's own notes backward, with its rest" {
+  tune = heard(:answer, :melody, sound => sound is :flute(_))
+  expect tune.map(cue => cue.sound) == [:flute(:mi), :flute(:re), :flute(:low_la), :flute(:do)]
+  expect tune.map(cue => (cue.at, cue.length)) == [(0, 900), (900, 450), (1800, 450), (2250, 900)]
+}
