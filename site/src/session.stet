@@ -1,0 +1,113 @@
+// A lesson that is being played. It collects the player's presses, and moves from round to round.
+// Each press is timed by the moment of the music that was reaching the player's ears.
+import ./birds { Pitch }
+import ./course { Standing }
+import ./cue { Sound }
+import ./judge { Pace, Span, Verdict, verdict_on }
+import ./round { Round }
+import ./wall { Line }
+
+// A round that has been played and judged.
+pub data Pass { round: Round, presses: List<Span>, verdict: Verdict }
+
+pub type Session {
+  pub readonly line: Line,
+  pub readonly round: Round,
+  pub readonly standing: Standing = Standing {},
+  pub readonly last_pass: Pass? = none,
+  released: List<Span> = [],
+  held_since: Int? = none,
+}
+  claim @round.phase == @standing.phase and @round.row == @line.row
+
+pub fn Session.new(line: Line, pace: Pace, start: Int) -> Session {
+  claim result.round.phase == :along
+
+  Session { line, round: Round { row: line.row, pace, previous: :along, phase: :along, start } }
+}
+
+pub fn Session.press(edit self, heard: Int) {
+  if @held_since is none { @held_since = heard }
+}
+
+pub fn Session.release(edit self, heard: Int) {
+  @released = @presses(heard)
+  @held_since = none
+}
+
+// This round's presses so far, including one that is still being held.
+pub fn Session.presses(self, heard: Int) -> List<Span> {
+  down = @held_since else return @released
+  held = Span { from: down - @round.line_start(), to: max(down, heard) - @round.line_start() }
+  if is_part_of_line(held, @round) { @released + [held] } else { @released }
+}
+
+// Tapping along with the footsteps or the count does no harm, unless the key stays down.
+fn is_part_of_line(press: Span, round: Round) -> Bool {
+  pace = round.pace
+  is_with_count = press.from <= pace.leeway() - pace.beat and press.to < pace.half_beat()
+  round.phase.is_played and not is_with_count and press.from < round.deadline() - round.line_start()
+}
+
+// The pitch of the player's pipe. It has only one for a turned line, so the melody stays hidden.
+pub fn Session.pipe_pitch(self, heard: Int) -> Pitch {
+  claim if @round.phase == :backward { result == :mi }
+
+  if @round.phase == :backward { return :mi }
+  time = heard - @round.line_start()
+  nearest = @round.notes().min_by(note => (note.start * @round.pace.beat - time).abs())
+  nearest?.pitch else panic("a row has at least one bird")
+}
+
+// Judges the round at its deadline, and lays out the next to start no sooner than `earliest`.
+// Returns false if the lesson is over.
+pub fn Session.conclude(edit self, earliest: Int) -> Bool {
+  spec was = old @round
+  spec is_clean = verdict_on(old @presses(@round.deadline()), was.targets(), was.pace) == :clean
+
+  // The birds sing a line turned just after the player has played it backward without a slip.
+  claim if result {
+    (@round.phase == :answer) == (was.phase == :backward and is_clean)
+  }
+
+  claim if result { (@round.phase == :melody) == (was.phase == :answer) }
+
+  // They never turn without a walk, and the whole of that walk is still to come.
+  claim if result and @round.phase.facing != was.phase.facing {
+    @round.has_walk() and @round.phase.is_played
+  }
+
+  claim if result { @round.start >= earliest }
+
+  presses = @presses(@round.deadline())
+  verdict = verdict_on(presses, @round.targets(), @round.pace)
+  next = @standing.after(verdict == :clean) else return false
+  self = Session {
+    line: @line,
+    round: @round.followed_by(next.phase, earliest),
+    standing: next,
+    last_pass: Pass { round: @round, presses, verdict },
+  }
+
+  true
+}
+
+// Begins the round again after a pause, with its whole walk and count.
+pub fn Session.start_round_again(edit self, start: Int) {
+  claim @round == Round { ..old @round, start }
+
+  @round.start = start
+  @released = []
+  @held_since = none
+  @last_pass = none
+}
+
+// How the last pass went, for someone whose eyes are shut. The bell is higher for each lamp.
+pub fn Session.verdict_sound(self) -> Sound? {
+  pass = try @last_pass
+  match pass.verdict {
+    :listened => none
+    :clean => :bell(@standing.lamps + (if pass.round.phase == :along { 0 } else { 1 }))
+    :slipped(_, _) | :extra(_) => :knock
+  }
+}

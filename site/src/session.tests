@@ -1,0 +1,64 @@
+import ./wall { lines }
+
+// The first line is an owl and two chicks, and a beat is 450 ms.
+const forward = [(0, 700), (900, 980), (1350, 1430)]
+const backward = [(0, 80), (450, 530), (900, 1600)]
+
+fn Session.play(edit self, presses: [(Int, Int)]) -> Verdict? {
+  for (from, to) in presses {
+    @press(@round.line_start() + from)
+    @release(@round.line_start() + to)
+  }
+
+  _ = @conclude(0)
+  @last_pass?.verdict
+}
+
+fn turned_session() -> Session {
+  var session = Session(lines[0], :steady, 500)
+  for _ in 0..3 { _ = session.play(forward) }
+
+  session
+}
+
+test "once the birds have turned, only the reversed line is clean" {
+  var session = turned_session()
+  expect session.play(forward) == :slipped(0, :held_on)
+  expect session.verdict_sound() == :knock
+  expect session.play(backward) == :clean
+  expect session.verdict_sound() == :bell(4) and session.round.phase == :answer
+}
+
+test "tapping with the count is harmless, but holding the key on from it isn't" {
+  var session = Session(lines[0], :steady, 0)
+  expect session.play([(-900, -820), (-300, -250), (0, 700), (900, 980), (1350, 1430)]) == :clean
+  expect session.play([(-450, 700), (900, 980), (1350, 1430)]) == :extra(0)
+  expect session.play([(-450, -400)]) == :listened
+  expect session.verdict_sound() is none
+}
+
+test "a key that is never let go spoils its own pass, and not the next" {
+  var session = turned_session()
+  for (from, to) in backward[..2] {
+    session.press(session.round.line_start() + from)
+    session.release(session.round.line_start() + to)
+  }
+
+  session.press(session.round.line_start() + 900)
+  expect session.play([]) == :slipped(2, :held_on)
+  expect session.play(backward) == :clean
+}
+
+test "starting a round again forgets its presses, and repeats its walk" {
+  var session = turned_session()
+  session.press(session.round.line_start())
+  session.release(session.round.line_start() + 80)
+  session.start_round_again(90_000)
+  expect session.round.line_start() == 95_400
+  expect session.play(backward) == :clean
+}
+
+test "the pipe takes the pitch of the nearest bird" {
+  session = Session(lines[0], :steady, 0)
+  expect [1700, 2600, 3200].map(heard => session.pipe_pitch(heard)) == [:high_do, :la, :sol]
+}
