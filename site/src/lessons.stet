@@ -1,0 +1,37 @@
+// The things to play, in the order in which they are offered.
+import ./wall { Line, lines }
+
+// `id` is saved with the player's progress. `brief` is shown and spoken before the lesson begins.
+pub data Lesson { key id: Text, title: Text, line: Line, brief: Text }
+
+fn solo(number: Int, brief: Str) -> Lesson {
+  Lesson { id: "line-{number}", title: "Line {number}", line: lines[number - 1], brief }
+}
+
+pub const lessons: List<Lesson> = [
+  solo(
+    1,
+    "After four claps, the birds sing. Hold the key for the owl’s long hoot, and tap it for each chick’s pip. Play along cleanly three times, then listen for footsteps.",
+  ),
+  solo(
+    2,
+    "Five birds this time. Notice how the line ends, because that is where you will have to begin.",
+  ),
+  solo(
+    3,
+    "Meet the vulture. Tap for its rasp, then rest for a beat. When the birds turn, the rest comes before the rasp.",
+  ),
+  solo(4, "An owl stands at each end, so only the middle will change."),
+  solo(5, "Slow, then quick. Keep count through the rest: the drum never stops."),
+  solo(
+    6,
+    "This line ends with the vulture’s rest. So, once it has turned, it begins with a silence.",
+  ),
+  solo(7, "Three birds, and then the same three again."),
+  solo(8, "The last line is the longest. Listen as many times as you like."),
+]
+
+pub fn lesson_after(lesson: Lesson) -> Lesson {
+  place = lessons.find_where(other => other.id == lesson.id) else panic("every lesson is listed")
+  lessons[(place + 1) % lessons.size]
+}

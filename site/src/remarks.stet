@@ -1,0 +1,46 @@
+// What the guide says about a pass through the line.
+import ./course { lamps_to_light }
+import ./judge { Fault }
+import ./session { Pass }
+
+// `spoken` is short enough to fit between two passes.
+pub data Remark { shown: Text, spoken: Text = "" }
+
+const ordinals = ["first", "second", "third", "fourth", "fifth", "sixth", "seventh", "eighth"]
+
+pub fn remark_on(pass: Pass, lamps: Int) -> Remark? {
+  match pass.verdict {
+    :listened => none
+    :clean => Remark { shown: "Clean. {lamps_to_light - lamps} more, and the birds will turn." }
+    :slipped(note, fault) =>
+      on_slip("{ordinals[note]} note, the {pass.round.notes()[note].bird.title}’s", fault)
+    :extra(note) if is_in_rest(pass, note) => on_rest(pass)
+    :extra(_) => Remark { shown: "That was a press too many.", spoken: "Too many." }
+  }
+}
+
+fn on_slip(note: Str, fault: Fault) -> Remark {
+  match fault {
+    :missed => Remark { shown: "You missed the {note}.", spoken: "Missed one." }
+    :early => Remark { shown: "You were early on the {note}.", spoken: "Early." }
+    :late => Remark { shown: "You were late on the {note}.", spoken: "Late." }
+    :cut_short => Remark { shown: "Hold the {note}, for longer.", spoken: "Hold the owl." }
+    :held_on => Remark { shown: "Let go of the {note}, sooner.", spoken: "Too long." }
+  }
+}
+
+fn on_rest(pass: Pass) -> Remark {
+  if pass.round.phase.facing == :left {
+    Remark { shown: "Leave a rest after the vulture’s rasp.", spoken: "Mind the rest." }
+  } else {
+    Remark { shown: "The vulture’s rest now comes before its rasp.", spoken: "Rest, then rasp." }
+  }
+}
+
+// Whether the extra press that came before a note fell in a rest.
+fn is_in_rest(pass: Pass, note: Int) -> Bool {
+  targets = pass.round.targets()
+  rest_from = if note == 0 { 0 } else { targets[note - 1].to }
+  rest_to = targets.get(note)?.from else pass.round.line_length()
+  rest_from <= pass.presses[note].from + pass.round.pace.leeway() < rest_to
+}

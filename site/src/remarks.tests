@@ -1,0 +1,37 @@
+import ./course { Phase }
+import ./judge { Span, verdict_on }
+import ./round { Round }
+import ./wall { lines }
+
+// The third line is a chick, a vulture, a chick and an owl, and a beat is 450 ms.
+fn shown_after(phase: Phase, played: [(Int, Int)]) -> Text? {
+  round = Round { row: lines[2].row, pace: :steady, previous: phase, phase, start: 0 }
+  presses = played.map(((from, to)) => Span { from, to })
+  verdict = verdict_on(presses, round.targets(), :steady)
+  remark_on(Pass { round, presses, verdict }, 1)?.shown
+}
+
+test "a slip names its note in the order of playing" {
+  expect shown_after(:along, [(0, 80), (650, 700)])
+    == "You were late on the second note, the vulture’s."
+  expect shown_after(:along, [(-200, -100)])
+    == "You were early on the first note, the quail chick’s."
+  expect shown_after(:along, [(0, 80), (450, 1200)])
+    == "Let go of the second note, the vulture’s, sooner."
+  expect shown_after(:backward, [(0, 80)]) == "Hold the first note, the owl’s, for longer."
+  expect shown_after(:backward, [(0, 700)]) == "You missed the second note, the quail chick’s."
+}
+
+test "a press in a rest is told from any other extra press" {
+  expect shown_after(:along, [(0, 80), (450, 500), (900, 950)])
+    == "Leave a rest after the vulture’s rasp."
+  expect shown_after(:backward, [(0, 700), (900, 950), (1350, 1400)])
+    == "The vulture’s rest now comes before its rasp."
+  expect shown_after(:along, [(0, 80), (450, 500), (600, 650)]) == "That was a press too many."
+}
+
+test "a clean pass says how many are left, and listening gets no remark" {
+  expect shown_after(:along, [(0, 80), (450, 500), (1350, 1400), (1800, 2500)])
+    == "Clean. 2 more, and the birds will turn."
+  expect shown_after(:along, []) is none
+}
