@@ -1,20 +1,79 @@
 import ./birds { Bird }
-import ./cue { Cue }
+import ./game
 import ./speaker { Speaker, WebSpeaker }
 
 with Speaker = WebSpeaker {}
 
-fn hear(bird: Bird) {
-  if Speaker.wake() {
-    Speaker.play(Cue { sound: :song(bird, :sol), at: Speaker.now(), length: bird.sung * 450 })
+view Page() {
+  <main on.keydown={on_key_down(event)} on.keyup={on_key_up(event)}>
+    <h1>"Which Way the Birds Face"</h1>
+    <Chamber/>
+    for bird in Bird.all {
+      <button disabled={game.is_playing} on.click={game.hear_bird(bird)}>
+        "Hear the {bird.title}"
+      </button>
+    }
+  </main>
+}
+
+// During play the whole chamber is the key, so a finger can find it without looking. Its empty
+// on.pointermove makes it hear a release that happens outside it.
+view Chamber() {
+  <section
+    class="chamber"
+    class.playing={game.is_playing}
+    on.pointerdown={if game.is_playing { on_pointer_down(event) }}
+    on.pointermove={}
+    on.pointerup={game.release_key(event.time_stamp)}
+    on.pointercancel={game.release_key(event.time_stamp)}
+    on.contextmenu={if game.is_playing { event.prevent_default() }}
+  >
+    <div class="prompt">
+      <h2>{game.prompt.heading}</h2>
+      <p>{game.prompt.detail}</p>
+    </div>
+    <Key/>
+  </section>
+}
+
+// A click with no count has come from assistive software, with no press before it.
+view Key() {
+  <button
+    id="key"
+    class="plain"
+    class.down={game.is_key_down}
+    autofocus
+    on.pointerdown={on_pointer_down(event)}
+    on.keydown={if is_the_key(event) { press(event) }}
+    on.click={if event.click_count == 0 { game.go_on() }}
+  >
+    <strong>{game.prompt.key_does}</strong>
+    <small>"Space bar, or press here"</small>
+  </button>
+}
+
+fn is_the_key(event: KeyEvent) -> Bool { event.key is " " | "Enter" }
+
+// Between lessons, another control that has the focus keeps the space bar for itself.
+fn on_key_down(event: KeyEvent) {
+  match event.key {
+    " " if game.is_playing or event.target_is_self => press(event)
+    "Escape" => game.pause()
+    else => {}
   }
 }
 
-view Page() {
-  <main class="flow narrow">
-    <h1>"Which Way the Birds Face"</h1>
-    for bird in Bird.all {
-      <button on.click={hear(bird)}>"Hear the {bird.title}"</button>
-    }
-  </main>
+fn press(event: KeyEvent) {
+  event.prevent_default()
+  if not event.repeat { game.press_key(event.time_stamp) }
+}
+
+fn on_key_up(event: KeyEvent) {
+  if not is_the_key(event) or not game.is_key_down { return }
+  event.prevent_default()
+  game.release_key(event.time_stamp)
+}
+
+fn on_pointer_down(event: PointerEvent) {
+  if event.button == 0 { game.press_key(event.time_stamp) }
 }

@@ -1,7 +1,114 @@
-import test_tabs { css, open_tab }
+import test_tabs { css, open_tab, wait }
+import ./player {
+  FakeSpeaker, begin_first_line, cues, detail, heading, latency, learn, next_line_start, open_game,
+  play, wait_to_hear,
+}
 
-test "a real browser accepts each bird's voice" with test_tabs {
-  tab = open_tab("/")
-  for bird in Bird.all { tab.click("Hear the {bird.title}") }
-  expect tab.count(css("[role=alert]")) == 0
+with test_tabs, Speaker = FakeSpeaker {}
+
+test "the first line is learned, turned and revealed with the space bar alone" {
+  tab = open_game()
+  tab.press("space")
+  expect heading(tab) == "Line 1"
+  tab.press("space")
+  play(tab, "O-xx")
+  expect detail(tab) == "Clean. 2 more, and the birds will turn."
+  play(tab, "O-xx")
+  play(tab, "O-xx")
+  expect heading(tab) == "The birds turn round"
+  expect cues(sound => sound is :song(_, _) | :flute(_)).size == 9
+  play(tab, "xxO-")
+  expect heading(tab) == "That’s it"
+  wait(3s)
+  expect heading(tab) == "The hidden melody"
+  expect cues(sound => sound is :flute(_)).map(cue => cue.sound)
+    == [:flute(:sol), :flute(:la), :flute(:high_do)]
+  wait(3s)
+  expect detail(tab) == "It said, “Night follows day.” Now it says, “Day follows night.”"
+  tab.press("space")
+  expect heading(tab) == "Line 2"
+}
+
+test "every footstep, count, note and bell keeps to one pulse" {
+  tab = begin_first_line()
+  learn(tab, "O-xx")
+  expect cues(sound => sound is :step(_)).size == 8
+  expect cues(sound => sound is :bell(_)).map(cue => cue.sound) == [:bell(1), :bell(2), :bell(3)]
+  expect cues(_ => true).all(cue => (cue.at - 500) % 450 == 0)
+}
+
+test "playing with the sound as it is made, and not as it is heard, is early" {
+  tab = begin_first_line()
+  play(tab, "O-xx", late: -latency)
+  expect detail(tab) == "You were early on the first note, the owl’s."
+  expect cues(sound => sound == :knock).size == 1
+}
+
+test "two wrong tries turn the birds back, and give nothing away" {
+  tab = begin_first_line()
+  learn(tab, "O-xx")
+  play(tab, "O-xx")
+  expect heading(tab) == "Once more, backward"
+  play(tab, "xxx.")
+  expect heading(tab) == "The birds turn back"
+  expect detail(tab) == "Hold the third note, the owl’s, for longer. Play it their way once more."
+  expect cues(sound => sound is :flute(_) | :harp(_)).is_empty()
+  expect Speaker.start_pipe.calls[9..].all(call => call.args.pitch == :mi)
+  play(tab, "O-xx")
+  expect heading(tab) == "The birds turn round"
+}
+
+test "Escape pauses in the middle of a hold, and the whole warning is given again" {
+  tab = begin_first_line()
+  learn(tab, "O-xx")
+  wait_to_hear(next_line_start())
+  tab.key_down("space")
+  hushes = Speaker.hush.calls.size
+  tab.press("escape")
+  tab.key_up("space")
+  wait(1m)
+  expect heading(tab) == "Paused" and Speaker.hush.calls.size == hushes + 1
+  tab.press("space")
+  expect cues(sound => sound is :step(_)).count(cue => cue.at > Speaker.now()) == 8
+  play(tab, "xxO-")
+  expect heading(tab) == "That’s it"
+}
+
+test "leaving the tab pauses the game, and lets go of the key" {
+  tab = begin_first_line()
+  tab.key_down("space")
+  expect tab.count(css("#key.down")) == 1
+  tab.hide()
+  tab.show()
+  expect heading(tab) == "Paused" and tab.count(css("#key.down")) == 0
+}
+
+test "a key that repeats while it is held is one press" {
+  tab = open_game()
+  tab.key_down("space")
+  tab.key_repeat("space")
+  tab.key_up("space")
+  expect heading(tab) == "Line 1"
+}
+
+test "a mouse or a finger can be the key" {
+  tab = open_game()
+  tab.tap(css("#key"))
+  expect heading(tab) == "Line 1"
+  tab.click(css("#key"))
+  start = next_line_start()
+  tab.hover(css(".prompt"))
+  for (from, to) in [(0, 700), (900, 990), (1350, 1440)] {
+    wait_to_hear(start + from)
+    tab.pointer_down()
+    wait_to_hear(start + to)
+    tab.pointer_up()
+  }
+
+  wait(1s)
+  expect detail(tab) == "Clean. 2 more, and the birds will turn."
+}
+
+test "a browser with no sound says so" with Speaker = FakeSpeaker { has_sound: false } {
+  expect heading(begin_first_line()) == "No sound"
 }

@@ -1,0 +1,133 @@
+// The game's state. It passes the key and the clock to the session, and the session's sounds to the
+// speaker.
+import ./birds { Bird }
+import ./cue { Cue }
+import ./guide { Stage, prompt_for }
+import ./judge { Pace }
+import ./lessons { Lesson, lesson_after, lessons }
+import ./score { cues_for }
+import ./session { Session }
+import ./speaker { Speaker }
+
+// A sound has to be scheduled this many milliseconds ahead, to be sure of starting on time.
+const notice = 80
+const opening_pause = 500
+const pace = Pace.steady
+
+pub var stage = Stage.asleep
+pub var lesson = lessons[0]
+pub var is_key_down = false
+
+// The moment of the music that was reaching the player's ears at the latest frame.
+pub var heard = 0
+
+pub live is_playing = @stage is :playing(_)
+pub live prompt = prompt_for(@stage, @lesson)
+
+// The one key plays the line, and also does whatever comes next, so that no one has to look.
+pub fn press_key(time_stamp: F64) {
+  if @is_key_down { return }
+  @is_key_down = true
+  if @stage is :playing(session) { blow(session, Speaker.heard_at(time_stamp)) } else { go_on() }
+}
+
+fn blow(take session: Session, time: Int) {
+  Speaker.start_pipe(session.pipe_pitch(time))
+  session.press(time)
+  @stage = :playing(session)
+}
+
+pub fn release_key(time_stamp: F64) {
+  @is_key_down = false
+  Speaker.stop_pipe()
+  if not @is_playing { return }
+  time = Speaker.heard_at(time_stamp)
+  if edit @stage is :playing(session) { session.release(time) }
+}
+
+pub fn go_on() {
+  if not wake() { return }
+  match @stage {
+    :asleep | :soundless => open(@lesson)
+    :briefing => play(Session(@lesson.line, pace, Speaker.now() + opening_pause))
+    :playing(_) => {}
+    :paused(session) => resume(session)
+    :finished(_) => open(lesson_after(@lesson))
+  }
+}
+
+fn wake() -> Bool {
+  has_sound = Speaker.wake()
+  if not has_sound { @stage = :soundless }
+  has_sound
+}
+
+pub fn open(chosen: Lesson) {
+  if not wake() { return }
+  Speaker.hush()
+  @lesson = chosen
+  @stage = :briefing
+}
+
+fn play(take session: Session) {
+  sound_round(session)
+  @heard = Speaker.now()
+  @stage = :playing(session)
+}
+
+fn resume(take session: Session) {
+  session.start_round_again(Speaker.now() + opening_pause)
+  play(session)
+}
+
+pub fn pause() {
+  :playing(session) = @stage else return
+  Speaker.hush()
+  @stage = :paused(session)
+}
+
+fn sound_round(session: Session) {
+  for cue in cues_for(session.round) { Speaker.play(cue) }
+
+  if session.verdict_sound() is some(sound) {
+    Speaker.play(Cue { sound, at: session.round.beat_from(Speaker.now() + notice) })
+  }
+}
+
+pub fn hear_bird(bird: Bird) {
+  if not wake() { return }
+  Speaker.play(Cue {
+    sound: :song(bird, :sol),
+    at: Speaker.now() + notice,
+    length: bird.sung * pace.beat,
+  })
+}
+
+task follow_the_music {
+  run while @is_playing
+
+  loop {
+    frame_time = await Window.next_frame()
+    @heard = Speaker.heard_at(frame_time)
+    if @stage is :playing(session) and @heard >= session.round.deadline() { conclude(session) }
+  }
+}
+
+fn conclude(take session: Session) {
+  if session.conclude(Speaker.now() + notice) {
+    sound_round(session)
+    @stage = :playing(session)
+  } else {
+    @stage = :finished(session)
+  }
+}
+
+// A hidden page gets no frames, and a key that is let go in another window is never reported.
+task pause_when_away {
+  loop {
+    await Window.wait_for(["blur", "visibilitychange"])
+    pause()
+    @is_key_down = false
+    Speaker.stop_pipe()
+  }
+}

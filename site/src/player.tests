@@ -1,0 +1,77 @@
+// A fake speaker, and a player who finds each line's start by listening to it.
+import test_tabs { BrowserTab, css, open_tab, wait }
+import ./birds { Pitch }
+import ./cue { Cue, Sound }
+import ./speaker { Speaker }
+
+// The fake's sound takes this long to reach the ear, which is more than a press is forgiven.
+pub const latency = 200
+
+// A test's clock starts at this time, and so do the time stamps of its first page.
+const page_opened = 1_803_891_600_000
+
+fn audio_time() -> Int { Clock.now().ms() - page_opened }
+
+pub data FakeSpeaker { has_sound: Bool = true }
+
+pub FakeSpeaker is Speaker {
+  fn wake(self) -> Bool { @has_sound }
+  fn now(self) -> Int { audio_time() }
+
+  fn heard_at(self, page_time: F64) -> Int {
+    page_time.to_int_clamped(0, Int.max_value()) - latency
+  }
+
+  fn play(self, _cue: Cue) {}
+  fn hush(self) {}
+  fn start_pipe(self, _pitch: Pitch) {}
+  fn stop_pipe(self) {}
+}
+
+pub fn cues(is_wanted: fn(Sound) -> Bool) -> List<Cue> {
+  Speaker.play.calls.map(call => call.args.cue).filter(cue => is_wanted(cue.sound))
+}
+
+pub fn wait_to_hear(time: Int) { wait(Duration.from_ms(time + latency - audio_time())) }
+
+// The line starts a beat after the last of the latest count.
+pub fn next_line_start(beat: Int = 450) -> Int {
+  count = cues(sound => sound is :clap(true) | :stamp(true)).last() else panic("there was no count")
+  count.at + beat
+}
+
+pub fn open_game() -> BrowserTab {
+  tab = open_tab("/")
+  tab.set_frame_rate(10)
+  tab
+}
+
+pub fn begin_first_line() -> BrowserTab {
+  tab = open_game()
+  tab.press("space")
+  tab.press("space")
+  tab
+}
+
+// Plays one pass, and waits for its verdict. In `rhythm`, "x" is a tap, "O-" is a hold of two
+// beats, and "." is a rest.
+pub fn play(tab: BrowserTab, rhythm: Str, late: Int = 0, beat: Int = 450) {
+  start = next_line_start(beat) + late
+  for i, sign in rhythm.bytes {
+    if sign is '-' | '.' { continue }
+    wait_to_hear(start + i * beat)
+    tab.key_down("space")
+    wait(Duration.from_ms(if sign == 'O' { beat * 3 / 2 } else { 90 }))
+    tab.key_up("space")
+  }
+
+  wait_to_hear(start - min(late, 0) + (rhythm.size + 1) * beat)
+}
+
+pub fn learn(tab: BrowserTab, rhythm: Str) {
+  for _ in 0..3 { play(tab, rhythm) }
+}
+
+pub fn heading(tab: BrowserTab) -> Text { tab.texts(css(".prompt h2")).join("") }
+
+pub fn detail(tab: BrowserTab) -> Text { tab.texts(css(".prompt p")).join("") }
