@@ -1,0 +1,125 @@
+// What the wall shows at each moment of the music. Places are in beats from the wall's left end.
+import ./birds { Facing, Glyph, beats_in }
+import ./guide { Stage }
+import ./judge { Span, fault_in }
+import ./round { Round, walk_beats }
+import ./session { Session }
+
+// Of the beats in a walk, this many are spent on going off, and as many on coming back.
+const marching_beats = 3.0
+
+// How a row stands. `turn` runs from 0, facing left, to 1, facing right, and `stride` from -1 to 1.
+// `singer` counts birds from the left.
+pub data Pose { turn: F64 = 0.0, shift: F64 = 0.0, stride: F64 = 0.0, singer: Int? = none }
+
+// The mark that a press leaves under the line.
+pub data Ink { left: F64, right: F64, is_good: Bool }
+
+// `stars` is how many notes of the hidden melody have come out.
+pub data Scene {
+  pose: Pose = Pose {},
+  reading: Facing = :left,
+  count: Int? = none,
+  playhead: F64? = none,
+  ink: List<Ink> = [],
+  stars: Int = 0,
+  is_dawn: Bool = false,
+}
+
+pub fn scene_at(stage: Stage, heard: Int) -> Scene {
+  match stage {
+    :asleep | :soundless | :briefing => Scene {}
+    :playing(session) => in_motion(session, heard)
+    :paused(session) => at_rest(session.round)
+    :finished(session) => Scene { ..at_rest(session.round), stars: session.line.row.size }
+  }
+}
+
+fn at_rest(round: Round) -> Scene {
+  facing = round.phase.facing
+  Scene {
+    pose: Pose { turn: turn_of(facing) },
+    reading: facing,
+    is_dawn: not round.phase.is_played,
+  }
+}
+
+fn turn_of(facing: Facing) -> F64 {
+  if facing == :left { 0.0 } else { 1.0 }
+}
+
+// While the line is played backward, nothing on the wall keeps the player's place for them.
+fn in_motion(session: Session, heard: Int) -> Scene {
+  round = session.round
+  time = heard - round.line_start()
+  is_sung = round.phase != :backward and 0 <= time < round.line_length()
+  is_counting = round.count_start() <= heard < round.line_start()
+  Scene {
+    ..at_rest(round),
+    pose: Pose {
+      ..walking(round, heard),
+      singer: if is_sung { singer_at(round, time) } else { none },
+    },
+    count: if is_counting { (heard - round.count_start()) / round.pace.beat + 1 } else { none },
+    playhead: if is_sung { place_of(round, time) } else { none },
+    ink: ink_at(session, heard),
+    stars: if round.phase == :melody {
+      round.targets().count(note => note.from <= time)
+    } else {
+      0
+    },
+  }
+}
+
+fn singer_at(round: Round, time: Int) -> Int? {
+  note = try round.targets().find_where(span => span.from <= time < span.to)
+  if round.phase.facing == :left { note } else { round.row.size - 1 - note }
+}
+
+fn place_of(round: Round, time: Int) -> F64 {
+  from_left = if round.phase.facing == :left { time } else { round.line_length() - time }
+  F64(from_left) / F64(round.pace.beat)
+}
+
+// The birds go the way that they faced until only the last is in sight, turn there, and come back.
+fn walking(round: Round, heard: Int) -> Pose {
+  goal = turn_of(round.phase.facing)
+  if not round.has_walk() or heard >= round.count_start() { return Pose { turn: goal } }
+  beat = max(F64(heard - round.start) / F64(round.pace.beat), 0.0)
+  beats_left = F64(walk_beats) - beat
+  away = min(min(beat, beats_left) / marching_beats, 1.0)
+  turned = ((beat - marching_beats) / (F64(walk_beats) - 2.0 * marching_beats)).clamp(0.0, 1.0)
+  distance = away * F64(beats_in(round.row) - 1)
+  stride = 2.0 * ((2.0 * beat + 0.5) % 2.0 - 1.0).abs() - 1.0
+  if round.phase.facing == :right {
+    Pose { turn: turned, shift: -distance, stride }
+  } else {
+    Pose { turn: 1.0 - turned, shift: distance, stride }
+  }
+}
+
+// The last pass's marks stay until the next is about to begin.
+fn ink_at(session: Session, heard: Int) -> List<Ink> {
+  round = session.round
+  if session.last_pass is some(pass) and heard < round.line_start() - round.pace.beat {
+    return ink_of(pass.round, pass.presses)
+  }
+
+  ink_of(round, session.presses(heard))
+}
+
+fn ink_of(round: Round, presses: [Span]) -> List<Ink> {
+  targets = round.targets()
+  presses.map(press => {
+    from = place_of(round, max(press.from, -round.pace.half_beat()))
+    to = place_of(round, press.to)
+    is_good = targets.any(note => fault_in(press, note, round.pace) is none)
+    Ink { left: min(from, to), right: max(from, to), is_good }
+  })
+}
+
+// A bird stands over the beats that it sings, and the vulture's tail hangs over its rest.
+pub fn perch_of(row: [Glyph], index: Int) -> F64 {
+  bird = row[index].bird
+  F64(beats_in(row[..index])) + (if bird == :vulture { 0.75 } else { F64(bird.sung) / 2.0 })
+}

@@ -1,0 +1,25 @@
+import ./course { Phase }
+import ./wall { lines }
+
+// The first line is four beats long, and a beat is 450 ms.
+fn walk(previous: Phase, phase: Phase) -> List<(F64, F64)> {
+  round = Round { row: lines[0].row, pace: :steady, previous, phase, start: 0 }
+  [-1, 0, 1, 3, 4, 5, 7, 8]
+    .map(beat => walking(round, beat * 450))
+    .map(pose => (pose.shift, pose.turn))
+}
+
+test "the birds walk off the way that they face, turn, and come back to their places" {
+  expect walk(:along, :backward) == [
+    (0.0, 0.0), (0.0, 0.0), (-1.0, 0.0), (-3.0, 0.0), (-3.0, 0.5), (-3.0, 1.0), (-1.0, 1.0),
+    (0.0, 1.0),
+  ]
+  expect walk(:backward, :along) == [
+    (0.0, 1.0), (0.0, 1.0), (1.0, 1.0), (3.0, 1.0), (3.0, 0.5), (3.0, 0.0), (1.0, 0.0), (0.0, 0.0),
+  ]
+}
+
+test "no bird sings in a rest, and a turned row sings from the right" {
+  round = Round { row: lines[2].row, pace: :steady, previous: :backward, phase: :answer, start: 0 }
+  expect [0, 1, 2, 3, 4, 5].map(beat => singer_at(round, beat * 450)) == [3, 3, 2, none, 1, 0]
+}
