@@ -1,18 +1,16 @@
-import ./birds { Bird }
 import ./game
+import ./lamps { Lamps }
+import ./legend { Legend }
+import ./picture { Wall }
 import ./speaker { Speaker, WebSpeaker }
 
 with Speaker = WebSpeaker {}
 
 view Page() {
-  <main on.keydown={on_key_down(event)} on.keyup={on_key_up(event)}>
-    <h1>"Which Way the Birds Face"</h1>
+  <main class="dark" on.keydown={on_key_down(event)} on.keyup={on_key_up(event)}>
+    <header><h1>"Which Way the Birds Face"</h1></header>
     <Chamber/>
-    for bird in Bird.all {
-      <button disabled={game.is_playing} on.click={game.hear_bird(bird)}>
-        "Hear the {bird.title}"
-      </button>
-    }
+    <Legend/>
   </main>
 }
 
@@ -28,6 +26,8 @@ view Chamber() {
     on.pointercancel={game.release_key(event.time_stamp)}
     on.contextmenu={if game.is_playing { event.prevent_default() }}
   >
+    <Wall line={game.lesson.line} scene={game.scene}/>
+    <Lamps lit={game.scene.lamps}/>
     <div class="prompt">
       <h2>{game.prompt.heading}</h2>
       <p>{game.prompt.detail}</p>

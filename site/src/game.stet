@@ -5,6 +5,7 @@ import ./cue { Cue }
 import ./guide { Stage, prompt_for }
 import ./judge { Pace }
 import ./lessons { Lesson, lesson_after, lessons }
+import ./scene { scene_at }
 import ./score { cues_for }
 import ./session { Session }
 import ./speaker { Speaker }
@@ -19,9 +20,10 @@ pub var lesson = lessons[0]
 pub var is_key_down = false
 
 // The moment of the music that was reaching the player's ears at the latest frame.
-pub var heard = 0
+var heard = 0
 
 pub live is_playing = @stage is :playing(_)
+pub live scene = scene_at(@stage, @heard)
 pub live prompt = prompt_for(@stage, @lesson)
 
 // The one key plays the line, and also does whatever comes next, so that no one has to look.

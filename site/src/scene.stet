@@ -22,6 +22,7 @@ pub data Scene {
   count: Int? = none,
   playhead: F64? = none,
   ink: List<Ink> = [],
+  lamps: Int = 0,
   stars: Int = 0,
   is_dawn: Bool = false,
 }
@@ -30,16 +31,18 @@ pub fn scene_at(stage: Stage, heard: Int) -> Scene {
   match stage {
     :asleep | :soundless | :briefing => Scene {}
     :playing(session) => in_motion(session, heard)
-    :paused(session) => at_rest(session.round)
-    :finished(session) => Scene { ..at_rest(session.round), stars: session.line.row.size }
+    :paused(session) => at_rest(session)
+    :finished(session) => Scene { ..at_rest(session), stars: session.line.row.size }
   }
 }
 
-fn at_rest(round: Round) -> Scene {
+fn at_rest(session: Session) -> Scene {
+  round = session.round
   facing = round.phase.facing
   Scene {
     pose: Pose { turn: turn_of(facing) },
     reading: facing,
+    lamps: session.standing.lamps,
     is_dawn: not round.phase.is_played,
   }
 }
@@ -55,7 +58,7 @@ fn in_motion(session: Session, heard: Int) -> Scene {
   is_sung = round.phase != :backward and 0 <= time < round.line_length()
   is_counting = round.count_start() <= heard < round.line_start()
   Scene {
-    ..at_rest(round),
+    ..at_rest(session),
     pose: Pose {
       ..walking(round, heard),
       singer: if is_sung { singer_at(round, time) } else { none },

@@ -1,0 +1,26 @@
+// Says how each bird is played, and lets it be heard.
+import ./birds { Bird }
+import ./carvings { Carving }
+import ./game
+
+table how_to_play(bird: Bird) -> Str {
+  :owl     => "Hold for two beats"
+  :chick   => "Tap"
+  :vulture => "Tap, then rest"
+}
+
+pub view Legend() {
+  <div class="legend">
+    for bird in Bird.all {
+      <button
+        class="plain"
+        aria-label="Hear the {bird.title}"
+        disabled={game.is_playing}
+        on.click={game.hear_bird(bird)}
+      >
+        <svg viewBox="-80 -185 185 190" aria-hidden="true"><Carving bird={bird}/></svg>
+        <span><strong>{bird.title}</strong><small>{how_to_play(bird)}</small></span>
+      </button>
+    }
+  </div>
+}

@@ -1,0 +1,127 @@
+// Draws the wall.
+import ./birds { Facing, Glyph, beats_in, notes }
+import ./carvings { Carving }
+import ./scene { Ink, Pose, Scene, perch_of }
+import ./wall { Line }
+
+const beat_width = 100.0
+const margin = 80.0
+
+// The gap on each side of a note's groove, which keeps two notes apart.
+const inset = 9.0
+
+fn x_of(beats: Int) -> F64 { F64(beats) * beat_width }
+
+// The birds stand on the line where y is 0.
+pub view Wall(line: Line, scene: Scene) {
+  width = x_of(beats_in(line.row))
+  names = line.row.map(glyph => glyph.bird.title).join(", ")
+
+  <div class="wall" class.dawn={scene.is_dawn}>
+    <svg
+      viewBox="{-margin} -270 {width + 2.0 * margin} 385"
+      role="img"
+      aria-label="Carved birds, facing {scene.reading.name}: {names}"
+    >
+      <path class="sun" d="M{width / 2.0 - 215.0},0 a215,215 0 0 1 430,0Z"/>
+      <Stars row={line.row} shown={scene.stars}/>
+      <Register row={line.row} pose={scene.pose}/>
+      <Words line={line} singer={scene.pose.singer}/>
+      <Marks ink={scene.ink}/>
+      <Start reading={scene.reading} count={scene.count} width={width}/>
+      if scene.playhead is some(place) {
+        <circle class="playhead" cx={place * beat_width} cy="28" r="11"/>
+      }
+    </svg>
+  </div>
+}
+
+// A row of birds, with its rhythm cut in grooves beneath it.
+view Register(row: [Glyph], pose: Pose) {
+  beats = beats_in(row)
+
+  <g class="register">
+    <path class="ground" d="M-20,1 H{x_of(beats) + 20.0}"/>
+    for i, note in notes(row, :left) key i {
+      place = perch_of(row, i) + pose.shift
+      beyond_end = max(-place, place - F64(beats))
+      <g
+        class="bird"
+        class.singing={pose.singer == i}
+        opacity={(1.0 - beyond_end).clamp(0.0, 1.0)}
+        transform="translate({place * beat_width} {0.0 - 5.0 * pose.stride.abs()}) scale({breadth(pose.turn)} 1)"
+      >
+        <Carving bird={note.bird} stride={pose.stride}/>
+      </g>
+      <rect
+        class="groove"
+        class.lit={pose.singer == i}
+        x={x_of(note.start) + inset}
+        y="20"
+        width={x_of(note.bird.sung) - 2.0 * inset}
+        height="16"
+        rx="8"
+      />
+      if note.bird.width > note.bird.sung {
+        <circle class="rest" cx={x_of(note.end()) + beat_width / 2.0} cy="28" r="7"/>
+      }
+    }
+  </g>
+}
+
+// A turning bird narrows, but it is made of stone and never gets as thin as paper.
+fn breadth(turn: F64) -> F64 {
+  side = 1.0 - 2.0 * turn
+  if side >= 0.0 { max(side, 0.25) } else { min(side, -0.25) }
+}
+
+view Words(line: Line, singer: Int?) {
+  for i, word in line.words() key i {
+    middle = x_of(beats_in(line.row[..i])) + x_of(line.row[i].bird.sung) / 2.0
+    <text class="word" class.lit={singer == i} x={middle} y="90">{word}</text>
+  }
+}
+
+view Marks(ink: [Ink]) {
+  for i, mark in ink key i {
+    <line
+      class="ink"
+      class.good={mark.is_good}
+      x1={(mark.left * beat_width).round()}
+      x2={(mark.right * beat_width).round()}
+      y1="52"
+      y2="52"
+    />
+  }
+}
+
+// An arrow at the end that the line is read from, with the count above it.
+view Start(reading: Facing, count: Int?, width: F64) {
+  (x, point) = if reading == :left { (-45.0, 26) } else { (width + 45.0, -26) }
+
+  <path class="arrow" d="M{x},14 l{point},14 l{-point},14Z"/>
+  if count is some(number) {
+    <text class="count" x={x} y="-60">"{number}"</text>
+  }
+}
+
+// The hidden melody comes out from the right, as a star over each bird at the height of its note.
+view Stars(row: [Glyph], shown: Int) {
+  for i in row.size - shown..row.size {
+    (x, y) = star_over(row, i)
+    if i + 1 < row.size {
+      (last_x, last_y) = star_over(row, i + 1)
+      <line class="thread" x1={last_x} y1={last_y} x2={x} y2={y}/>
+    }
+    <path
+      class="star"
+      transform="translate({x} {y})"
+      d="M0,0 v-15 M0,0 l14,-5 M0,0 l9,12 M0,0 l-9,12 M0,0 l-14,-5"
+    />
+  }
+}
+
+fn star_over(row: [Glyph], index: Int) -> (F64, F64) {
+  lowest = row.map(glyph => glyph.pitch.semitones).min() else panic("a row has at least one bird")
+  (perch_of(row, index) * beat_width, -196.0 - 4.5 * F64(row[index].pitch.semitones - lowest))
+}

@@ -1,0 +1,54 @@
+import test_tabs { BrowserTab, css, wait }
+import ./player { FakeSpeaker, begin_first_line, learn, next_line_start, play, wait_to_hear }
+import ./speaker { Speaker }
+
+with test_tabs, Speaker = FakeSpeaker {}
+
+fn owl_transform(tab: BrowserTab) -> Text? { tab.attribute(css(".bird:has(.owl)"), "transform") }
+
+test "the wall counts in, and lights each bird as it is heard" {
+  tab = begin_first_line()
+  start = next_line_start()
+  wait_to_hear(start - 50)
+  expect tab.texts(css(".count")) == ["4"] and tab.count(css(".singing")) == 0
+  wait_to_hear(start + 800)
+  expect tab.count(css(".singing .owl")) == 1 and tab.texts(css(".word.lit")) == ["night"]
+  wait_to_hear(start + 1500)
+  expect tab.texts(css(".word.lit")) == ["day"] and tab.count(css(".playhead")) == 1
+}
+
+test "a clean pass lights a lamp, and each press leaves a mark" {
+  tab = begin_first_line()
+  play(tab, "O-xx")
+  expect tab.count(css(".flame")) == 1 and tab.count(css(".ink.good")) == 3
+  play(tab, "x.xx")
+  expect tab.name_of(css(".lamps")) == "1 of 3 lamps lit" and tab.count(css(".ink.good")) == 2
+  expect tab.attribute(css(".ink:not(.good)"), "x2") == "20"
+}
+
+test "turned birds keep their places, keep still, and are played from the right" {
+  tab = begin_first_line()
+  expect owl_transform(tab) == "translate(100 0) scale(1 1)"
+  learn(tab, "O-xx")
+  wait_to_hear(next_line_start())
+  tab.key_down("space")
+  wait(90ms)
+  tab.key_up("space")
+  wait(200ms)
+  expect owl_transform(tab) == "translate(100 0) scale(-1 1)"
+  expect tab.count(css(".singing, .playhead, .star")) == 0
+  expect (tab.attribute(css(".ink"), "x1"), tab.attribute(css(".ink"), "x2")) == ("380", "400")
+}
+
+test "the sun rises on a turned line, and its melody is drawn in stars" {
+  tab = begin_first_line()
+  learn(tab, "O-xx")
+  expect tab.count(css(".dawn")) == 0
+  play(tab, "xxO-")
+  wait(6s)
+  expect tab.count(css(".dawn .star")) == 3
+
+  // The owl's note is five semitones above the last chick's.
+  expect tab.count(css(".star[transform='translate(350 -196)']")) == 1
+  expect tab.count(css(".star[transform='translate(100 -218.5)']")) == 1
+}
