@@ -1,16 +1,18 @@
 import ./game
 import ./lamps { Lamps }
 import ./legend { Legend }
+import ./narrator { Narrator, WebNarrator }
 import ./picture { Wall }
 import ./speaker { Speaker, WebSpeaker }
 
-with Speaker = WebSpeaker {}
+with Speaker = WebSpeaker {}, Narrator = WebNarrator {}
 
 view Page() {
   <main class="dark" on.keydown={on_key_down(event)} on.keyup={on_key_up(event)}>
     <header><h1>"Which Way the Birds Face"</h1></header>
     <Chamber/>
     <Legend/>
+    <p class="sr-only" role="status">{game.speech}</p>
   </main>
 }
 

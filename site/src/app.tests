@@ -1,10 +1,10 @@
 import test_tabs { css, open_tab, wait }
 import ./player {
-  FakeSpeaker, begin_first_line, cues, detail, heading, latency, learn, next_line_start, open_game,
-  play, wait_to_hear,
+  FakeNarrator, FakeSpeaker, begin_first_line, cues, detail, heading, latency, learn,
+  next_line_start, open_game, play, wait_to_hear,
 }
 
-with test_tabs, Speaker = FakeSpeaker {}
+with test_tabs, Speaker = FakeSpeaker {}, Narrator = FakeNarrator {}
 
 test "the first line is learned, turned and revealed with the space bar alone" {
   tab = open_game()

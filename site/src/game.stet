@@ -2,9 +2,10 @@
 // speaker.
 import ./birds { Bird }
 import ./cue { Cue }
-import ./guide { Stage, prompt_for }
+import ./guide { Stage, may_speak, prompt_for }
 import ./judge { Pace }
 import ./lessons { Lesson, lesson_after, lessons }
+import ./narrator { Narrator }
 import ./scene { scene_at }
 import ./score { cues_for }
 import ./session { Session }
@@ -25,6 +26,7 @@ var heard = 0
 pub live is_playing = @stage is :playing(_)
 pub live scene = scene_at(@stage, @heard)
 pub live prompt = prompt_for(@stage, @lesson)
+pub live speech = if may_speak(@stage, @heard) { @prompt.spoken } else { "" }
 
 // The one key plays the line, and also does whatever comes next, so that no one has to look.
 pub fn press_key(time_stamp: F64) {
@@ -132,4 +134,10 @@ task pause_when_away {
     @is_key_down = false
     Speaker.stop_pipe()
   }
+}
+
+task narrate {
+  restart on @speech
+
+  Narrator.say(@speech)
 }

@@ -2,6 +2,7 @@
 import ./lessons { Lesson }
 import ./remarks { Remark, remark_on }
 import ./session { Session }
+import ./wall { lines }
 
 pub type Stage =
   | asleep
@@ -37,6 +38,12 @@ pub fn prompt_for(stage: Stage, lesson: Lesson) -> Prompt {
   }
 }
 
+// The guide falls silent halfway through the count, so that it never talks over the line.
+pub fn may_speak(stage: Stage, heard: Int) -> Bool {
+  :playing(session) = stage else return true
+  heard < session.round.line_start() - 2 * session.round.pace.beat
+}
+
 fn waiting(heading: Str, detail: Str, key_does: Str) -> Prompt {
   Prompt {
     heading,
@@ -63,7 +70,12 @@ fn during(session: Session) -> Prompt {
     :backward if session.round.has_walk() => Prompt {
       heading: "The birds turn round",
       detail: "After four stamps, play the line from its other end. They won’t help you.",
-      spoken: "After four stamps, play it backward.",
+      // After the first line, the footsteps can do most of the telling.
+      spoken: if session.line == lines[0] {
+        "After four stamps, play it backward."
+      } else {
+        "Backward."
+      },
     }
     :backward => Prompt {
       heading: "Once more, backward",

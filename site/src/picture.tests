@@ -1,8 +1,11 @@
 import test_tabs { BrowserTab, css, wait }
-import ./player { FakeSpeaker, begin_first_line, learn, next_line_start, play, wait_to_hear }
+import ./narrator { Narrator }
+import ./player {
+  FakeNarrator, FakeSpeaker, begin_first_line, learn, next_line_start, play, wait_to_hear,
+}
 import ./speaker { Speaker }
 
-with test_tabs, Speaker = FakeSpeaker {}
+with test_tabs, Speaker = FakeSpeaker {}, Narrator = FakeNarrator {}
 
 fn owl_transform(tab: BrowserTab) -> Text? { tab.attribute(css(".bird:has(.owl)"), "transform") }
 

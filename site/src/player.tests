@@ -1,7 +1,8 @@
-// A fake speaker, and a player who finds each line's start by listening to it.
+// A fake speaker and narrator, and a player who finds each line's start by listening.
 import test_tabs { BrowserTab, css, open_tab, wait }
 import ./birds { Pitch }
 import ./cue { Cue, Sound }
+import ./narrator { Narrator }
 import ./speaker { Speaker }
 
 // The fake's sound takes this long to reach the ear, which is more than a press is forgiven.
@@ -27,6 +28,14 @@ pub FakeSpeaker is Speaker {
   fn start_pipe(self, _pitch: Pitch) {}
   fn stop_pipe(self) {}
 }
+
+pub data FakeNarrator {}
+
+pub FakeNarrator is Narrator {
+  fn say(self, _words: Str) {}
+}
+
+pub fn being_said() -> Text { Narrator.say.calls.last()?.args.words else "" }
 
 pub fn cues(is_wanted: fn(Sound) -> Bool) -> List<Cue> {
   Speaker.play.calls.map(call => call.args.cue).filter(cue => is_wanted(cue.sound))

@@ -1,0 +1,33 @@
+import test_tabs { role, wait }
+import ./player {
+  FakeNarrator, FakeSpeaker, begin_first_line, being_said, learn, next_line_start, open_game, play,
+  wait_to_hear,
+}
+import ./speaker { Speaker }
+
+with test_tabs, Speaker = FakeSpeaker {}, Narrator = FakeNarrator {}
+
+test "each step of a lesson is told aloud, with what the key will do" {
+  tab = open_game()
+  tab.press("space")
+  expect being_said().starts_with("Line 1. After four claps")
+  expect being_said().ends_with("Press the key to begin.")
+  tab.press("space")
+  expect being_said() == ""
+  learn(tab, "O-xx")
+  expect being_said() == "After four stamps, play it backward."
+  expect tab.has_text(role(:status), "After four stamps, play it backward.")
+  play(tab, "xxO-")
+  wait(6s)
+  expect being_said().ends_with("“Day follows night.” Press the key to go on.")
+}
+
+test "a slip is named each time, and never over the line" {
+  tab = begin_first_line()
+  for _ in 0..2 {
+    play(tab, "x.xx")
+    expect being_said() == "Hold the owl."
+    wait_to_hear(next_line_start() - 700)
+    expect being_said() == ""
+  }
+}
