@@ -1,3 +1,4 @@
+import ./contents { Contents }
 import ./game
 import ./lamps { Lamps }
 import ./legend { Legend }
@@ -9,7 +10,10 @@ with Speaker = WebSpeaker {}, Narrator = WebNarrator {}
 
 view Page() {
   <main class="dark" on.keydown={on_key_down(event)} on.keyup={on_key_up(event)}>
-    <header><h1>"Which Way the Birds Face"</h1></header>
+    <header>
+      <h1>"Which Way the Birds Face"</h1>
+      <Contents/>
+    </header>
     <Chamber/>
     <Legend/>
     <p class="sr-only" role="status">{game.speech}</p>
@@ -58,9 +62,12 @@ fn is_the_key(event: KeyEvent) -> Bool { event.key is " " | "Enter" }
 
 // Between lessons, another control that has the focus keeps the space bar for itself.
 fn on_key_down(event: KeyEvent) {
+  if event.alt or event.ctrl or event.meta { return }
   match event.key {
     " " if game.is_playing or event.target_is_self => press(event)
     "Escape" => game.pause()
+    "ArrowLeft" => game.browse(-1)
+    "ArrowRight" => game.browse(1)
     else => {}
   }
 }

@@ -1,11 +1,13 @@
 // The game's state. It passes the key and the clock to the session, and the session's sounds to the
 // speaker.
+import storage
 import ./birds { Bird }
 import ./cue { Cue }
 import ./guide { Stage, may_speak, prompt_for }
 import ./judge { Pace }
-import ./lessons { Lesson, lesson_after, lessons }
+import ./lessons { Lesson }
 import ./narrator { Narrator }
+import ./progress { Progress }
 import ./scene { scene_at }
 import ./score { cues_for }
 import ./session { Session }
@@ -16,8 +18,11 @@ const notice = 80
 const opening_pause = 500
 const pace = Pace.steady
 
+live saved_progress = storage.slot("progress", Progress {})
+pub live progress = @saved_progress.value
+
 pub var stage = Stage.asleep
-pub var lesson = lessons[0]
+pub var lesson = @progress.first_to_play()
 pub var is_key_down = false
 
 // The moment of the music that was reaching the player's ears at the latest frame.
@@ -41,9 +46,13 @@ fn blow(take session: Session, time: Int) {
   @stage = :playing(session)
 }
 
-pub fn release_key(time_stamp: F64) {
+fn lift_key() {
+  if @is_key_down { Speaker.stop_pipe() }
   @is_key_down = false
-  Speaker.stop_pipe()
+}
+
+pub fn release_key(time_stamp: F64) {
+  lift_key()
   if not @is_playing { return }
   time = Speaker.heard_at(time_stamp)
   if edit @stage is :playing(session) { session.release(time) }
@@ -56,7 +65,7 @@ pub fn go_on() {
     :briefing => play(Session(@lesson.line, pace, Speaker.now() + opening_pause))
     :playing(_) => {}
     :paused(session) => resume(session)
-    :finished(_) => open(lesson_after(@lesson))
+    :finished(_) => browse(1)
   }
 }
 
@@ -71,6 +80,11 @@ pub fn open(chosen: Lesson) {
   Speaker.hush()
   @lesson = chosen
   @stage = :briefing
+}
+
+// A slip of the hand onto an arrow key doesn't end a lesson that is being played.
+pub fn browse(step: Int) {
+  if not @is_playing { open(@progress.beside(@lesson, step)) }
 }
 
 fn play(take session: Session) {
@@ -124,6 +138,10 @@ fn conclude(take session: Session) {
   } else {
     @stage = :finished(session)
   }
+
+  // The lesson counts as soon as there is nothing left to play, even if its ending isn't heard out.
+  id = @lesson.id
+  if not session.round.phase.is_played { @saved_progress.change(it => it.record(id)) }
 }
 
 // A hidden page gets no frames, and a key that is let go in another window is never reported.
@@ -131,8 +149,7 @@ task pause_when_away {
   loop {
     await Window.wait_for(["blur", "visibilitychange"])
     pause()
-    @is_key_down = false
-    Speaker.stop_pipe()
+    lift_key()
   }
 }
 

@@ -2,10 +2,10 @@
 import ./wall { Line, lines }
 
 // `id` is saved with the player's progress. `brief` is shown and spoken before the lesson begins.
-pub data Lesson { key id: Text, title: Text, line: Line, brief: Text }
+pub data Lesson { key id: Text, number: Int, title: Text, line: Line, brief: Text }
 
 fn solo(number: Int, brief: Str) -> Lesson {
-  Lesson { id: "line-{number}", title: "Line {number}", line: lines[number - 1], brief }
+  Lesson { id: "line-{number}", number, title: "Line {number}", line: lines[number - 1], brief }
 }
 
 pub const lessons: List<Lesson> = [
@@ -30,8 +30,3 @@ pub const lessons: List<Lesson> = [
   solo(7, "Three birds, and then the same three again."),
   solo(8, "The last line is the longest. Listen as many times as you like."),
 ]
-
-pub fn lesson_after(lesson: Lesson) -> Lesson {
-  place = lessons.find_where(other => other.id == lesson.id) else panic("every lesson is listed")
-  lessons[(place + 1) % lessons.size]
-}

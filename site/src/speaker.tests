@@ -1,14 +1,21 @@
-import test_tabs
+import test_tabs { css }
 import ./birds { Bird }
-import ./player { heading, open_game }
+import ./player { begin_first_line, heading, open_game }
 
 test "a real browser accepts the birds' voices, a round, the pipe and a pause" with test_tabs {
   tab = open_game()
   for bird in Bird.all { tab.click("Hear the {bird.title}") }
 
-  for _ in 0..3 { tab.press_in(test_tabs.css("#key"), "space") }
+  for _ in 0..3 { tab.press_in(css("#key"), "space") }
 
   expect heading(tab) == "Play along"
   tab.press("escape")
   expect heading(tab) == "Paused"
+}
+
+test "the page can be reloaded in the middle of a round" with test_tabs {
+  tab = begin_first_line()
+  tab.reload()
+  tab.press("space")
+  expect heading(tab) == "Line 1"
 }
