@@ -1,3 +1,4 @@
+import widgets/tooltips
 import ./contents { Contents }
 import ./game
 import ./lamps { Lamps }
@@ -16,6 +17,7 @@ view Page() {
     </header>
     <Chamber/>
     <Legend/>
+    <tooltips.Tooltips/>
     <p class="sr-only" role="status">{game.speech}</p>
   </main>
 }

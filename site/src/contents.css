@@ -11,7 +11,8 @@ button {
   font: 1.05rem var(--font-heading);
 }
 
-button:hover { border-color: var(--gold) }
+button:disabled { border-style: dashed; opacity: 0.5 }
+button:enabled:hover { border-color: var(--gold) }
 button.passed { border-color: var(--gold); background: var(--gold); color: var(--soot) }
 button[aria-current] { box-shadow: 0 0 0 2px var(--night), 0 0 0 4px var(--chalk) }
 

@@ -1,4 +1,5 @@
 // The row of lessons to choose from.
+import icons { Icon }
 import ./game
 import ./lessons { Lesson, lessons }
 
@@ -12,18 +13,25 @@ pub view Contents() {
 
 view Entry(lesson: Lesson) {
   is_passed = game.progress.has_passed(lesson)
-  label = if is_passed { "{lesson.title}, passed" } else { lesson.title }
+  is_open = game.progress.is_open(lesson)
+  label =
+    lesson.title + (if not is_open { ", locked" } else if is_passed { ", passed" } else { "" })
 
   <button
     class="plain"
     class.passed={is_passed}
+    disabled={not is_open}
     aria-label={label}
+    data-tip={label}
     aria-current={if lesson.id == game.lesson.id { "step" } else { none }}
     on.click={
       game.open(lesson)
       Window.focus("key")
     }
   >
-    "{lesson.number}"
+    match lesson.kind {
+      :solo => "{lesson.number}"
+      :duet => <Icon name={icons.arrow_right_left}/>
+    }
   </button>
 }

@@ -4,33 +4,41 @@ import ./birds { Facing }
 pub const lamps_to_light = 3
 const tries_per_turn = 2
 
-// `facing` is the way that the player's row faces, and `is_played` is false where they only listen.
-pub table Phase | facing: Facing | is_played: Bool {
-  along         | :left          | true
-  backward      | :right         | true
-  answer        | :right         | false
-  melody        | :right         | false
+pub type Kind = solo | duet
+
+// `facing` is the way that the player's row faces. In a duet it stays, and a second row is the one
+// that has turned. `is_played` is false where the player only listens.
+pub table Phase | facing: Facing | has_turned: Bool | is_played: Bool {
+  along         | :left          | false            | true
+  backward      | :right         | true             | true
+  answer        | :right         | true             | false
+  melody        | :right         | true             | false
+  duet          | :left          | true             | true
+  chorus        | :left          | true             | false
 }
 
 // Each clean pass with the birds lights a lamp. `misses` counts the tries since they turned.
 pub data Standing { phase: Phase = :along, lamps: Int = 0, misses: Int = 0 }
 
 // Where the player stands after a pass through the line, or none if the lesson is over.
-pub fn Standing.after(self, is_clean: Bool) -> Standing? {
+pub fn Standing.after(self, kind: Kind, is_clean: Bool) -> Standing? {
   // Only playing the line backward makes the birds sing it that way, and only that brings the
   // melody.
   claim (result?.phase == :answer) == (@phase == :backward and is_clean)
   claim (result?.phase == :melody) == (@phase == :answer)
-  claim (result is none) == (@phase == :melody)
+  claim (result?.phase == :chorus) == (@phase == :duet and is_clean)
+  claim (result is none) == (@phase is :melody | :chorus)
 
   match @phase {
     :along if not is_clean => self
     :along if @lamps + 1 < lamps_to_light => Standing { lamps: @lamps + 1 }
+    :along if kind == :duet => Standing { phase: :duet, lamps: lamps_to_light }
     :along => Standing { phase: :backward, lamps: lamps_to_light }
-    :backward if is_clean => Standing { ..self, phase: :answer }
-    :backward => @after_miss()
+    :backward | :duet if not is_clean => @after_miss()
+    :backward => Standing { ..self, phase: :answer }
+    :duet => Standing { ..self, phase: :chorus }
     :answer => Standing { ..self, phase: :melody }
-    :melody => none
+    :melody | :chorus => none
   }
 }
 

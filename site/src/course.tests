@@ -2,7 +2,7 @@
 fn phases_after(passes: Str) -> Text {
   var standing = Standing {}, names = List<Text>()
   for pass in passes.chars {
-    standing = standing.after(pass == '+') else return "{names.join(" ")} over"
+    standing = standing.after(:solo, pass == '+') else return "{names.join(" ")} over"
     names.push(standing.phase.name)
   }
 

@@ -5,6 +5,7 @@ import ./round { Round }
 pub type Sound =
   | song(Bird, Pitch)
   | flute(Pitch)
+  | echo(Pitch)
   | harp(semitones: Int)
   | drone
   | pulse

@@ -62,7 +62,7 @@ pub fn go_on() {
   if not wake() { return }
   match @stage {
     :asleep | :soundless => open(@lesson)
-    :briefing => play(Session(@lesson.line, pace, Speaker.now() + opening_pause))
+    :briefing => play(Session(@lesson.kind, @lesson.line, pace, Speaker.now() + opening_pause))
     :playing(_) => {}
     :paused(session) => resume(session)
     :finished(_) => browse(1)

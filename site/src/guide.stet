@@ -2,7 +2,7 @@
 import ./lessons { Lesson }
 import ./remarks { Remark, remark_on }
 import ./session { Session }
-import ./wall { lines }
+import ./wall { Line, lines }
 
 pub type Stage =
   | asleep
@@ -28,13 +28,10 @@ pub fn prompt_for(stage: Stage, lesson: Lesson) -> Prompt {
       "Try again",
     )
     :briefing => waiting(lesson.title, lesson.brief, "Begin")
-    :playing(session) => during(session)
+    :playing(session) if session.round.has_walk() => after_a_walk(session)
+    :playing(session) => standing_still(session)
     :paused(_) => waiting("Paused", "The birds will take it from the top of this pass.", "Carry on")
-    :finished(_) => waiting(
-      "You turned it",
-      "It said, “{lesson.line.as_carved}” Now it says, “{lesson.line.turned}”",
-      "Go on",
-    )
+    :finished(_) => ending(lesson)
   }
 }
 
@@ -53,21 +50,31 @@ fn waiting(heading: Str, detail: Str, key_does: Str) -> Prompt {
   }
 }
 
-fn during(session: Session) -> Prompt {
-  remark = latest_remark(session)
+fn ending(lesson: Lesson) -> Prompt {
+  Line { as_carved, turned, .. } = lesson.line
+  match lesson.kind {
+    :solo => waiting("You turned it", "It said, “{as_carved}” Now it says, “{turned}”", "Go on")
+    :duet => waiting(
+      "You met yourself coming back",
+      "You played, “{as_carved}” Your echo answered, “{turned}”",
+      "Go on",
+    )
+  }
+}
+
+fn after_a_walk(session: Session) -> Prompt {
   match session.round.phase {
-    :along if session.round.has_walk() => Prompt {
+    :along => Prompt {
       heading: "The birds turn back",
-      detail: "{remark?.shown else ""} Play it their way once more.".trim(),
+      detail: "{latest_remark(session)?.shown else ""} Play it their way once more.".trim(),
       spoken: "They turn back. Play along.",
     }
-    :along => Prompt {
-      heading: "Play along",
-      detail: remark?.shown
-        else "Listen for as long as you like, and join in after any four claps.",
-      spoken: remark?.spoken else "",
+    :duet => Prompt {
+      heading: "One row turns round",
+      detail: "After four claps, play the line forward. The lower row plays your last pass backward.",
+      spoken: "One row turns. You play forward.",
     }
-    :backward if session.round.has_walk() => Prompt {
+    else => Prompt {
       heading: "The birds turn round",
       detail: "After four stamps, play the line from its other end. They won’t help you.",
       // After the first line, the footsteps can do most of the telling.
@@ -77,23 +84,28 @@ fn during(session: Session) -> Prompt {
         "Backward."
       },
     }
-    :backward => Prompt {
-      heading: "Once more, backward",
-      detail: remark?.shown else "The birds are waiting for you. Begin after the four stamps.",
-      spoken: remark?.spoken else "Your turn.",
-    }
-    :answer => Prompt {
-      heading: "That’s it",
-      detail: "Now the birds sing it your way.",
-      key_does: "Listen",
-    }
-    :melody => Prompt {
-      heading: "The hidden melody",
-      detail: "It was in the same notes all along.",
-      key_does: "Listen",
-    }
   }
 }
+
+fn standing_still(session: Session) -> Prompt {
+  remark = latest_remark(session)
+  nudge = Remark { shown: "The birds are waiting. Begin after the count.", spoken: "Your turn." }
+  welcome = Remark { shown: "Listen for as long as you like, and join in after any four claps." }
+  match session.round.phase {
+    :along => playing("Play along", remark else welcome)
+    :backward => playing("Once more, backward", remark else nudge)
+    :duet => playing("Once more, against your echo", remark else nudge)
+    :answer => listening("That’s it", "Now the birds sing it your way.")
+    :melody => listening("The hidden melody", "It was in the same notes all along.")
+    :chorus => listening("Both ways at once", "The line is its own accompaniment.")
+  }
+}
+
+fn playing(heading: Str, remark: Remark) -> Prompt {
+  Prompt { heading, detail: remark.shown, spoken: remark.spoken }
+}
+
+fn listening(heading: Str, detail: Str) -> Prompt { Prompt { heading, detail, key_does: "Listen" } }
 
 fn latest_remark(session: Session) -> Remark? {
   remark_on(try session.last_pass, session.standing.lamps)

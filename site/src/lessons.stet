@@ -1,11 +1,23 @@
 // The things to play, in the order in which they are offered.
+import ./course { Kind }
 import ./wall { Line, lines }
 
 // `id` is saved with the player's progress. `brief` is shown and spoken before the lesson begins.
-pub data Lesson { key id: Text, number: Int, title: Text, line: Line, brief: Text }
+pub data Lesson { key id: Text, kind: Kind, number: Int, title: Text, line: Line, brief: Text }
 
 fn solo(number: Int, brief: Str) -> Lesson {
-  Lesson { id: "line-{number}", number, title: "Line {number}", line: lines[number - 1], brief }
+  Lesson {
+    id: "line-{number}",
+    kind: :solo,
+    number,
+    title: "Line {number}",
+    line: lines[number - 1],
+    brief,
+  }
+}
+
+fn duet(number: Int, brief: Str) -> Lesson {
+  Lesson { ..solo(number, brief), id: "duet-{number}", kind: :duet, title: "Duet on line {number}" }
 }
 
 pub const lessons: List<Lesson> = [
@@ -23,10 +35,19 @@ pub const lessons: List<Lesson> = [
   ),
   solo(4, "An owl stands at each end, so only the middle will change."),
   solo(5, "Slow, then quick. Keep count through the rest: the drum never stops."),
+  duet(
+    5,
+    "A second row has come to listen, and it remembers how you play. Only that row will turn. Keep playing forward, while it gives you back your own performance in reverse.",
+  ),
   solo(
     6,
     "This line ends with the vulture’s rest. So, once it has turned, it begins with a silence.",
   ),
   solo(7, "Three birds, and then the same three again."),
+  duet(
+    7,
+    "The lower row is listening again. When it turns, keep going forward, and don’t let your echo tempt you into the rests.",
+  ),
   solo(8, "The last line is the longest. Listen as many times as you like."),
+  duet(8, "One last duet. You and your echo set out from opposite ends, and cross in the middle."),
 ]

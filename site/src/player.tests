@@ -1,8 +1,10 @@
 // A fake speaker and narrator, and a player who finds each line's start by listening.
-import test_tabs { BrowserTab, css, open_tab, wait }
+import json
+import test_tabs { BrowserTab, css, open_blank_tab, open_tab, wait }
 import ./birds { Pitch }
 import ./cue { Cue, Sound }
 import ./narrator { Narrator }
+import ./progress { Progress }
 import ./speaker { Speaker }
 
 // The fake's sound takes this long to reach the ear, which is more than a press is forgiven.
@@ -52,6 +54,15 @@ pub fn next_line_start(beat: Int = 450) -> Int {
 pub fn open_game() -> BrowserTab {
   tab = open_tab("/")
   tab.set_frame_rate(10)
+  tab
+}
+
+// Opens the game for someone who has passed these lessons.
+pub fn open_game_after(passed: [Text]) -> BrowserTab {
+  tab = open_blank_tab()
+  tab.store(:local, "progress", json.encode(Progress { passed }))
+  tab.visit("/")
+  tab.set_frame_rate(5)
   tab
 }
 

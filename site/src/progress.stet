@@ -1,6 +1,7 @@
 // Which lessons the player has passed.
 import json { Json }
 import ./lessons { Lesson, lessons }
+import ./wall { Line }
 
 pub data Progress { passed: List<Text> = [] }
 pub Progress is Json
@@ -14,13 +15,26 @@ pub fn Progress.record(edit self, id: Text) {
   if not @passed.has(id) { @passed.push(id) }
 }
 
+// A duet lets its line be heard backward, so that line has to have been played backward first.
+pub fn Progress.is_open(self, lesson: Lesson) -> Bool {
+  match lesson.kind {
+    :solo => true
+    :duet => @has_turned(lesson.line)
+  }
+}
+
+fn Progress.has_turned(self, line: Line) -> Bool {
+  lessons.any(lesson => lesson.kind == :solo and lesson.line == line and @has_passed(lesson))
+}
+
 // Where a returning player picks up.
 pub fn Progress.first_to_play(self) -> Lesson {
   lessons.first_where(lesson => not @has_passed(lesson)) else lessons[lessons.size - 1]
 }
 
-// The lesson beside `from`, where `step` is 1 or -1. The list wraps round at its ends.
+// The open lesson nearest to `from`, where `step` is 1 or -1. The list wraps round at its ends.
 pub fn Progress.beside(self, from: Lesson, step: Int) -> Lesson {
   place = lessons.find_where(lesson => lesson.id == from.id) else panic("every lesson is listed")
-  lessons[(place + step).floor_mod(lessons.size)]
+  next = lessons[(place + step).floor_mod(lessons.size)]
+  if @is_open(next) { next } else { @beside(next, step) }
 }

@@ -8,9 +8,17 @@ pub const walk_beats = 8
 pub const count_beats = 4
 const breath_beats = 2
 
-pub data Round { row: Row, pace: Pace, previous: Phase, phase: Phase, start: Int }
+// `recording` is the latest pass that was played along with the birds, which a duet runs backward.
+pub data Round {
+  row: Row,
+  pace: Pace,
+  previous: Phase,
+  phase: Phase,
+  start: Int,
+  recording: List<Span> = [],
+}
 
-pub fn Round.has_walk(self) -> Bool { @previous.facing != @phase.facing }
+pub fn Round.has_walk(self) -> Bool { @previous.has_turned != @phase.has_turned }
 
 // The time at which one of the round's beats falls.
 pub fn Round.time_of(self, beat: Int) -> Int { @start + beat * @pace.beat }
@@ -37,6 +45,19 @@ pub fn Round.notes(self) -> List<Note> { notes(@row, @phase.facing) }
 // What the player has to play, timed from the start of the line.
 pub fn Round.targets(self) -> List<Span> {
   @notes().map(note => Span { from: note.start * @pace.beat, to: note.end() * @pace.beat })
+}
+
+// The same round from the side of a duet's lower row, which turns just as a single row does.
+pub fn Round.for_lower_row(self) -> Round {
+  claim result.line_start() == @line_start() and result.has_walk() == @has_walk()
+
+  Round { ..self, phase: lower_phase(@phase) }
+}
+
+table lower_phase(phase: Phase) -> Phase {
+  :duet   => :backward
+  :chorus => :melody
+  else    => phase
 }
 
 // The first beat of this round's pulse that falls at `time` or later.

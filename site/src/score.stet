@@ -1,6 +1,7 @@
 // Everything that is heard in a round.
 import ./birds { beats_in }
 import ./cue { Cue, Pan, Sound, pan_of }
+import ./duet
 import ./judge { Span }
 import ./melody
 import ./round { Round, count_beats, walk_beats }
@@ -46,7 +47,9 @@ pub fn cues_for(round: Round) -> List<Cue> {
     :along => lead_in(round) + backing(round) + singing(round)
     :backward => lead_in(round) + backing(round)
     :answer => singing(round) + melody.harp(round)
-    :melody => melody.flute(round) + melody.harp(round)
+    :melody => hidden_melody(round)
+    :duet => lead_in(round) + backing(round) + duet.echo(round)
+    :chorus => singing(round) + hidden_melody(round.for_lower_row())
   }
 }
 
@@ -117,3 +120,5 @@ fn singing(round: Round) -> List<Cue> {
     pan: pan_of(note, round),
   })
 }
+
+fn hidden_melody(round: Round) -> List<Cue> { melody.flute(round) + melody.harp(round) }

@@ -1,7 +1,7 @@
 // A lesson that is being played. It collects the player's presses, and moves from round to round.
 // Each press is timed by the moment of the music that was reaching the player's ears.
 import ./birds { Pitch }
-import ./course { Standing }
+import ./course { Kind, Standing }
 import ./cue { Sound }
 import ./judge { Pace, Span, Verdict, verdict_on }
 import ./round { Round }
@@ -11,6 +11,7 @@ import ./wall { Line }
 pub data Pass { round: Round, presses: List<Span>, verdict: Verdict }
 
 pub type Session {
+  pub readonly kind: Kind,
   pub readonly line: Line,
   pub readonly round: Round,
   pub readonly standing: Standing = Standing {},
@@ -19,11 +20,17 @@ pub type Session {
   held_since: Int? = none,
 }
   claim @round.phase == @standing.phase and @round.row == @line.row
+  claim if @round.phase is :duet | :chorus { @kind == :duet }
+  claim if @round.phase == :duet { @round.recording.size == @line.row.size }
 
-pub fn Session.new(line: Line, pace: Pace, start: Int) -> Session {
+pub fn Session.new(kind: Kind, line: Line, pace: Pace, start: Int) -> Session {
   claim result.round.phase == :along
 
-  Session { line, round: Round { row: line.row, pace, previous: :along, phase: :along, start } }
+  Session {
+    kind,
+    line,
+    round: Round { row: line.row, pace, previous: :along, phase: :along, start },
+  }
 }
 
 pub fn Session.press(edit self, heard: Int) {
@@ -73,18 +80,29 @@ pub fn Session.conclude(edit self, earliest: Int) -> Bool {
   claim if result { (@round.phase == :melody) == (was.phase == :answer) }
 
   // They never turn without a walk, and the whole of that walk is still to come.
-  claim if result and @round.phase.facing != was.phase.facing {
+  claim if result
+      and (@round.phase.facing != was.phase.facing
+        or @round.phase.has_turned != was.phase.has_turned) {
     @round.has_walk() and @round.phase.is_played
   }
 
   claim if result { @round.start >= earliest }
 
+  // A duet is with the pass that made the row turn, however many tries it takes.
+  claim if result and @round.phase == :duet {
+    @round.recording
+      == if was.phase == :along { old @presses(@round.deadline()) } else { was.recording }
+  }
+
   presses = @presses(@round.deadline())
   verdict = verdict_on(presses, @round.targets(), @round.pace)
-  next = @standing.after(verdict == :clean) else return false
+  next = @standing.after(@kind, verdict == :clean) else return false
+  var round = @round.followed_by(next.phase, earliest)
+  if @round.phase == :along { round.recording = presses }
   self = Session {
+    kind: @kind,
     line: @line,
-    round: @round.followed_by(next.phase, earliest),
+    round,
     standing: next,
     last_pass: Pass { round: @round, presses, verdict },
   }

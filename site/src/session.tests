@@ -15,7 +15,7 @@ fn Session.play(edit self, presses: [(Int, Int)]) -> Verdict? {
 }
 
 fn turned_session() -> Session {
-  var session = Session(lines[0], :steady, 500)
+  var session = Session(:solo, lines[0], :steady, 500)
   for _ in 0..3 { _ = session.play(forward) }
 
   session
@@ -30,7 +30,7 @@ test "once the birds have turned, only the reversed line is clean" {
 }
 
 test "tapping with the count is harmless, but holding the key on from it isn't" {
-  var session = Session(lines[0], :steady, 0)
+  var session = Session(:solo, lines[0], :steady, 0)
   expect session.play([(-900, -820), (-300, -250), (0, 700), (900, 980), (1350, 1430)]) == :clean
   expect session.play([(-450, 700), (900, 980), (1350, 1430)]) == :extra(0)
   expect session.play([(-450, -400)]) == :listened
@@ -59,6 +59,6 @@ test "starting a round again forgets its presses, and repeats its walk" {
 }
 
 test "the pipe takes the pitch of the nearest bird" {
-  session = Session(lines[0], :steady, 0)
+  session = Session(:solo, lines[0], :steady, 0)
   expect [1700, 2600, 3200].map(heard => session.pipe_pitch(heard)) == [:high_do, :la, :sol]
 }

@@ -59,7 +59,8 @@ pub WebSpeaker is Speaker {
   fn play(self, cue: Cue) {
     Rig { synth, cues, .. } = woken_rig()
     layers = voices.layers_of(cue.sound, F64(cue.length) / 1000.0)
-    synth.play(layers, F64(cue.at) / 1000.0, F64(cue.pan) / 100.0, cues)
+    start = F64(cue.at) / 1000.0 - voices.lead_of(cue.sound)
+    synth.play(layers, start, F64(cue.pan) / 100.0, cues)
   }
 
   fn hush(self) {

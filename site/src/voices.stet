@@ -34,6 +34,7 @@ pub fn layers_of(sound: Sound, seconds: F64) -> List<Layer> {
     :song(:chick, pitch) => pip(hertz_of(pitch.semitones + 12))
     :song(:vulture, pitch) => rasp(hertz_of(pitch.semitones - 24), seconds)
     :flute(pitch) => flute(hertz_of(pitch.semitones), seconds)
+    :echo(pitch) => pipe(pitch, seconds).map(run_backward)
     :harp(semitones) => pluck(hertz_of(semitones - 12))
     :drone => drone(seconds)
     :pulse => [thud(170.0, 0.16, 0.14), hiss(2600.0, 1.0, 0.07, 0.03)]
@@ -44,6 +45,17 @@ pub fn layers_of(sound: Sound, seconds: F64) -> List<Layer> {
     :bell(rank) => bell(hertz_of(12 + Pitch.all[rank + 1].semitones))
     :knock => [thud(130.0, 0.4, 0.3), thud(138.0, 0.2, 0.5), hiss(320.0, 2.0, 1.2, 0.25)]
   }
+}
+
+// How long before its cue a sound has to start. An echo opens with what was the pipe's dying away.
+pub fn lead_of(sound: Sound) -> F64 {
+  if sound is :echo(_) { pipe_tail[pipe_tail.size - 1].0 } else { 0.0 }
+}
+
+// The waver tells an echo from the live pipe, even on one speaker.
+fn run_backward(layer: Layer) -> Layer {
+  level = layer.level.reversed().map(((time, value)) => (layer.length() - time, value))
+  Layer { ..layer, level, vibrato: Vibrato { hertz: 7.0, cents: 18.0 } }
 }
 
 fn hertz_of(semitones: Int) -> F64 { do_hertz * 2.0.pow(F64(semitones) / 12.0) }

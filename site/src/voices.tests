@@ -37,6 +37,15 @@ test "the bells, the knock and the briefest tap of the pipe can be played" {
   expect pipe(:mi, 0.0).all(is_playable)
 }
 
+test "an echo swells until its cue, and is cut off when the press would have begun" {
+  lead = lead_of(:echo(:mi))
+  for layer in layers_of(:echo(:mi), 0.5) {
+    (time, value) = layer.level[3]
+    expect is_playable(layer) and layer.level.all(point => point.1 <= value)
+    expect (time - lead).abs() < 0.0001 and (layer.length() - lead - 0.5).abs() < 0.0001
+  }
+}
+
 test "a bird is heard from the start of its beat, and stops before a rest would begin" {
   (pace, bird) = (each(Pace.all), each(Bird.all))
   seconds = F64(bird.sung * pace.beat) / 1000.0

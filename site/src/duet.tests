@@ -1,0 +1,52 @@
+import test_tabs { BrowserTab, wait }
+import ./narrator { Narrator }
+import ./player {
+  FakeNarrator, FakeSpeaker, cues, heading, learn, next_line_start, open_game_after, play,
+}
+import ./speaker { Speaker }
+
+with test_tabs, Speaker = FakeSpeaker {}, Narrator = FakeNarrator {}
+
+const forward = "O-O-x.xx"
+
+fn begin_duet() -> BrowserTab {
+  tab = open_game_after(["line-5"])
+  tab.click("Duet on line 5")
+  tab.press("space")
+  tab
+}
+
+// When each of the coming round's echoes starts and stops, from the start of its line.
+fn coming_echoes() -> List<(Int, Int)> {
+  start = next_line_start()
+  echoes = cues(sound => sound is :echo(_)).filter(cue => cue.at > Speaker.now())
+  echoes.map(cue => (cue.at - start, cue.at + cue.length - start)).sorted()
+}
+
+test "a duet is locked until its own line has been turned" {
+  tab = open_game_after(["line-7"])
+  expect tab.is_disabled("Duet on line 5, locked") and tab.is_enabled("Duet on line 7")
+  tab.click("Line 5")
+  tab.press("right")
+  expect heading(tab) == "Line 6"
+}
+
+test "the echo is the last clean pass, so what dragged in that now rushes" {
+  tab = begin_duet()
+  for late in [0, -50, 100] { play(tab, forward, late: late) }
+
+  // The line is 3600 ms long. Its last tap was down from 3250 to 3340, and its first hold from 100.
+  reversed: List<(Int, Int)> = [(260, 350), (710, 800), (1610, 1700), (1925, 2600), (2825, 3500)]
+  expect heading(tab) == "One row turns round" and coming_echoes() == reversed
+  play(tab, "xx.xO-O-")
+  expect heading(tab) == "Once more, against your echo" and coming_echoes() == reversed
+}
+
+test "holding the line against the echo passes the duet" {
+  tab = begin_duet()
+  learn(tab, forward)
+  play(tab, forward)
+  expect heading(tab) == "Both ways at once"
+  wait(5s)
+  expect heading(tab) == "You met yourself coming back" and tab.is_visible("Duet on line 5, passed")
+}
