@@ -34,7 +34,7 @@ view Chamber() {
     on.pointercancel={game.release_key(event.time_stamp)}
     on.contextmenu={if game.is_playing { event.prevent_default() }}
   >
-    <Wall line={game.lesson.line} scene={game.scene}/>
+    <Wall line={game.lesson.line} scene={game.scene} has_two_rows={game.lesson.kind == :duet}/>
     <Lamps lit={game.scene.lamps}/>
     <div class="prompt">
       <h2>{game.prompt.heading}</h2>

@@ -1,7 +1,8 @@
-import test_tabs { BrowserTab, wait }
+import test_tabs { BrowserTab, css, wait }
 import ./narrator { Narrator }
 import ./player {
   FakeNarrator, FakeSpeaker, cues, heading, learn, next_line_start, open_game_after, play,
+  wait_to_hear,
 }
 import ./speaker { Speaker }
 
@@ -49,4 +50,17 @@ test "holding the line against the echo passes the duet" {
   expect heading(tab) == "Both ways at once"
   wait(5s)
   expect heading(tab) == "You met yourself coming back" and tab.is_visible("Duet on line 5, passed")
+}
+
+test "only the lower row walks and turns, and the two rows set out from opposite ends" {
+  tab = begin_duet()
+  learn(tab, forward)
+  wait(2s)
+  expect tab.count(css(".upper [transform='translate(100 0) scale(1 1)']")) == 1
+  expect tab.count(css(".lower [transform^='translate(100 ']")) == 0
+  wait_to_hear(next_line_start() + 300)
+  expect tab.count(css(".lower [transform='translate(100 0) scale(-1 1)']")) == 1
+  expect tab.count(css(".upper .singing .owl")) == 1
+    and tab.count(css(".lower .singing .chick")) == 1
+  expect tab.count(css(".lower .ink.good")) == 5
 }

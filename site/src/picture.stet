@@ -12,25 +12,34 @@ const inset = 9.0
 
 fn x_of(beats: Int) -> F64 { F64(beats) * beat_width }
 
-// The birds stand on the line where y is 0.
-pub view Wall(line: Line, scene: Scene) {
+// The first row of birds stands on the line where y is 0.
+pub view Wall(line: Line, scene: Scene, has_two_rows: Bool) {
   width = x_of(beats_in(line.row))
+  (top, height) = if has_two_rows { (-205, 530) } else { (-270, 385) }
   names = line.row.map(glyph => glyph.bird.title).join(", ")
+  second_row = if has_two_rows { ". A second row faces {scene.lower.reading.name}" } else { "" }
 
   <div class="wall" class.dawn={scene.is_dawn}>
     <svg
-      viewBox="{-margin} -270 {width + 2.0 * margin} 385"
+      viewBox="{-margin} {top} {width + 2.0 * margin} {height}"
       role="img"
-      aria-label="Carved birds, facing {scene.reading.name}: {names}"
+      aria-label="Carved birds, facing {scene.reading.name}: {names}{second_row}"
     >
-      <path class="sun" d="M{width / 2.0 - 215.0},0 a215,215 0 0 1 430,0Z"/>
-      <Stars row={line.row} shown={scene.stars}/>
-      <Register row={line.row} pose={scene.pose}/>
-      <Words line={line} singer={scene.pose.singer}/>
-      <Marks ink={scene.ink}/>
-      <Start reading={scene.reading} count={scene.count} width={width}/>
-      if scene.playhead is some(place) {
-        <circle class="playhead" cx={place * beat_width} cy="28" r="11"/>
+      <path class="sun" d="M{width / 2.0 - 195.0},0 a195,195 0 0 1 390,0Z"/>
+      <g class="upper">
+        <Register row={line.row} pose={scene.pose}/>
+        <Marks ink={scene.ink} playhead={scene.playhead}/>
+        <Start reading={scene.reading} count={scene.count} width={width}/>
+      </g>
+      if has_two_rows {
+        <g class="lower" transform="translate(0 255)">
+          <Register row={line.row} pose={scene.lower.pose}/>
+          <Marks ink={scene.lower.ink} playhead={scene.lower.playhead}/>
+          <Start reading={scene.lower.reading} count={none} width={width}/>
+        </g>
+      } else {
+        <Stars row={line.row} shown={scene.stars}/>
+        <Words line={line} singer={scene.pose.singer}/>
       }
     </svg>
   </div>
@@ -82,7 +91,10 @@ view Words(line: Line, singer: Int?) {
   }
 }
 
-view Marks(ink: [Ink]) {
+view Marks(ink: [Ink], playhead: F64?) {
+  if playhead is some(place) {
+    <circle class="playhead" cx={place * beat_width} cy="28" r="11"/>
+  }
   for i, mark in ink key i {
     <line
       class="ink"

@@ -51,7 +51,7 @@ pub fn Round.targets(self) -> List<Span> {
 pub fn Round.for_lower_row(self) -> Round {
   claim result.line_start() == @line_start() and result.has_walk() == @has_walk()
 
-  Round { ..self, phase: lower_phase(@phase) }
+  Round { ..self, previous: lower_phase(@previous), phase: lower_phase(@phase) }
 }
 
 table lower_phase(phase: Phase) -> Phase {

@@ -15,6 +15,14 @@ pub data Pose { turn: F64 = 0.0, shift: F64 = 0.0, stride: F64 = 0.0, singer: In
 // The mark that a press leaves under the line.
 pub data Ink { left: F64, right: F64, is_good: Bool }
 
+// A duet's second row. Its ink is the recording that it plays from.
+pub data LowerRow {
+  pose: Pose = Pose {},
+  reading: Facing = :left,
+  playhead: F64? = none,
+  ink: List<Ink> = [],
+}
+
 // `stars` is how many notes of the hidden melody have come out.
 pub data Scene {
   pose: Pose = Pose {},
@@ -22,6 +30,7 @@ pub data Scene {
   count: Int? = none,
   playhead: F64? = none,
   ink: List<Ink> = [],
+  lower: LowerRow = LowerRow {},
   lamps: Int = 0,
   stars: Int = 0,
   is_dawn: Bool = false,
@@ -42,6 +51,7 @@ fn at_rest(session: Session) -> Scene {
   Scene {
     pose: Pose { turn: turn_of(facing) },
     reading: facing,
+    lower: lower_row(round, round.end()),
     lamps: session.standing.lamps,
     is_dawn: not round.phase.is_played,
   }
@@ -66,11 +76,25 @@ fn in_motion(session: Session, heard: Int) -> Scene {
     count: if is_counting { (heard - round.count_start()) / round.pace.beat + 1 } else { none },
     playhead: if is_sung { place_of(round, time) } else { none },
     ink: ink_at(session, heard),
+    lower: lower_row(round, heard),
     stars: if round.phase == :melody {
       round.targets().count(note => note.from <= time)
     } else {
       0
     },
+  }
+}
+
+fn lower_row(round: Round, heard: Int) -> LowerRow {
+  lower = round.for_lower_row()
+  pose = walking(lower, heard)
+  if not round.phase.has_turned { return LowerRow { pose } }
+  time = heard - round.line_start()
+  LowerRow {
+    pose: Pose { ..pose, singer: singer_at(lower, time) },
+    reading: :right,
+    playhead: if 0 <= time < round.line_length() { place_of(lower, time) } else { none },
+    ink: ink_of(round, round.recording),
   }
 }
 
@@ -87,7 +111,10 @@ fn place_of(round: Round, time: Int) -> F64 {
 // The birds go the way that they faced until only the last is in sight, turn there, and come back.
 fn walking(round: Round, heard: Int) -> Pose {
   goal = turn_of(round.phase.facing)
-  if not round.has_walk() or heard >= round.count_start() { return Pose { turn: goal } }
+  if round.previous.facing == round.phase.facing or heard >= round.count_start() {
+    return Pose { turn: goal }
+  }
+
   beat = max(F64(heard - round.start) / F64(round.pace.beat), 0.0)
   beats_left = F64(walk_beats) - beat
   away = min(min(beat, beats_left) / marching_beats, 1.0)
