@@ -1,9 +1,12 @@
+import icons { Icon }
 import widgets/tooltips
 import ./contents { Contents }
 import ./game
 import ./lamps { Lamps }
 import ./legend { Legend }
 import ./narrator { Narrator, WebNarrator }
+import ./options
+import ./options_dialog { OptionsDialog }
 import ./picture { Wall }
 import ./speaker { Speaker, WebSpeaker }
 
@@ -14,12 +17,52 @@ view Page() {
     <header>
       <h1>"Which Way the Birds Face"</h1>
       <Contents/>
+      <Tools/>
     </header>
     <Chamber/>
     <Legend/>
     <tooltips.Tooltips/>
     <p class="sr-only" role="status">{game.speech}</p>
   </main>
+}
+
+view Tools() {
+  var is_choosing = false
+
+  <div class="row">
+    <button
+      class="ghost icon"
+      aria-label="Pause"
+      data-tip="Pause"
+      data-tip-keys="Esc"
+      disabled={not game.is_playing}
+      on.click={
+        game.pause()
+        Window.focus("key")
+      }
+    >
+      <Icon name={icons.pause}/>
+    </button>
+    <button
+      class="ghost icon"
+      aria-label="Open settings"
+      data-tip="Settings"
+      on.click={
+        game.pause()
+        @is_choosing = true
+      }
+    >
+      <Icon name={icons.sliders_horizontal}/>
+    </button>
+  </div>
+  if @is_choosing {
+    <OptionsDialog
+      on.close={
+        @is_choosing = false
+        Window.focus("key")
+      }
+    />
+  }
 }
 
 // During play the whole chamber is the key, so a finger can find it without looking. Its empty
@@ -34,7 +77,12 @@ view Chamber() {
     on.pointercancel={game.release_key(event.time_stamp)}
     on.contextmenu={if game.is_playing { event.prevent_default() }}
   >
-    <Wall line={game.lesson.line} scene={game.scene} has_two_rows={game.lesson.kind == :duet}/>
+    <Wall
+      line={game.lesson.line}
+      scene={game.scene}
+      has_two_rows={game.lesson.kind == :duet}
+      is_dark={options.chosen.is_wall_hidden and not game.scene.is_dawn}
+    />
     <Lamps lit={game.scene.lamps}/>
     <div class="prompt">
       <h2>{game.prompt.heading}</h2>

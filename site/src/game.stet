@@ -4,9 +4,9 @@ import storage
 import ./birds { Bird }
 import ./cue { Cue }
 import ./guide { Stage, may_speak, prompt_for }
-import ./judge { Pace }
 import ./lessons { Lesson }
 import ./narrator { Narrator }
+import ./options
 import ./progress { Progress }
 import ./scene { scene_at }
 import ./score { cues_for }
@@ -16,7 +16,6 @@ import ./speaker { Speaker }
 // A sound has to be scheduled this many milliseconds ahead, to be sure of starting on time.
 const notice = 80
 const opening_pause = 500
-const pace = Pace.steady
 
 live saved_progress = storage.slot("progress", Progress {})
 pub live progress = @saved_progress.value
@@ -28,16 +27,23 @@ pub var is_key_down = false
 // The moment of the music that was reaching the player's ears at the latest frame.
 var heard = 0
 
+live pace = options.chosen.pace
 pub live is_playing = @stage is :playing(_)
 pub live scene = scene_at(@stage, @heard)
 pub live prompt = prompt_for(@stage, @lesson)
 pub live speech = if may_speak(@stage, @heard) { @prompt.spoken } else { "" }
 
+fn heard_at(time_stamp: F64) -> Int { Speaker.heard_at(time_stamp) - options.chosen.delay }
+
+fn sound(cue: Cue) {
+  Speaker.play(if options.chosen.has_one_speaker { Cue { ..cue, pan: 0 } } else { cue })
+}
+
 // The one key plays the line, and also does whatever comes next, so that no one has to look.
 pub fn press_key(time_stamp: F64) {
   if @is_key_down { return }
   @is_key_down = true
-  if @stage is :playing(session) { blow(session, Speaker.heard_at(time_stamp)) } else { go_on() }
+  if @stage is :playing(session) { blow(session, heard_at(time_stamp)) } else { go_on() }
 }
 
 fn blow(take session: Session, time: Int) {
@@ -54,7 +60,7 @@ fn lift_key() {
 pub fn release_key(time_stamp: F64) {
   lift_key()
   if not @is_playing { return }
-  time = Speaker.heard_at(time_stamp)
+  time = heard_at(time_stamp)
   if edit @stage is :playing(session) { session.release(time) }
 }
 
@@ -62,8 +68,9 @@ pub fn go_on() {
   if not wake() { return }
   match @stage {
     :asleep | :soundless => open(@lesson)
-    :briefing => play(Session(@lesson.kind, @lesson.line, pace, Speaker.now() + opening_pause))
+    :briefing => begin()
     :playing(_) => {}
+    :paused(session) if session.round.pace != @pace => begin()
     :paused(session) => resume(session)
     :finished(_) => browse(1)
   }
@@ -87,6 +94,10 @@ pub fn browse(step: Int) {
   if not @is_playing { open(@progress.beside(@lesson, step)) }
 }
 
+fn begin() {
+  play(Session(@lesson.kind, @lesson.line, @pace, Speaker.now() + opening_pause))
+}
+
 fn play(take session: Session) {
   sound_round(session)
   @heard = Speaker.now()
@@ -105,19 +116,19 @@ pub fn pause() {
 }
 
 fn sound_round(session: Session) {
-  for cue in cues_for(session.round) { Speaker.play(cue) }
+  for cue in cues_for(session.round) { sound(cue) }
 
-  if session.verdict_sound() is some(sound) {
-    Speaker.play(Cue { sound, at: session.round.beat_from(Speaker.now() + notice) })
+  if session.verdict_sound() is some(verdict) {
+    sound(Cue { sound: verdict, at: session.round.beat_from(Speaker.now() + notice) })
   }
 }
 
 pub fn hear_bird(bird: Bird) {
   if not wake() { return }
-  Speaker.play(Cue {
+  sound(Cue {
     sound: :song(bird, :sol),
     at: Speaker.now() + notice,
-    length: bird.sung * pace.beat,
+    length: bird.sung * @pace.beat,
   })
 }
 
@@ -126,7 +137,7 @@ task follow_the_music {
 
   loop {
     frame_time = await Window.next_frame()
-    @heard = Speaker.heard_at(frame_time)
+    @heard = heard_at(frame_time)
     if @stage is :playing(session) and @heard >= session.round.deadline() { conclude(session) }
   }
 }
@@ -154,7 +165,7 @@ task pause_when_away {
 }
 
 task narrate {
-  restart on @speech
+  restart on @speech, options.chosen.is_spoken
 
-  Narrator.say(@speech)
+  Narrator.say(if options.chosen.is_spoken { @speech } else { "" })
 }

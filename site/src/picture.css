@@ -30,6 +30,18 @@
   transition: opacity 2s;
 }
 
+.wall.unlit { background-color: #1d1611; transition: none }
+.unlit svg { visibility: hidden }
+
+.unlit p {
+  position: absolute;
+  inset: 0;
+  display: grid;
+  place-content: center;
+  color: var(--sand);
+  font: italic 1.3rem var(--font-heading);
+}
+
 .wall.dawn { background-color: #f5dca8 }
 .wall.dawn::after { opacity: 0.35 }
 

@@ -13,13 +13,14 @@ const inset = 9.0
 fn x_of(beats: Int) -> F64 { F64(beats) * beat_width }
 
 // The first row of birds stands on the line where y is 0.
-pub view Wall(line: Line, scene: Scene, has_two_rows: Bool) {
+pub view Wall(line: Line, scene: Scene, has_two_rows: Bool, is_dark: Bool) {
   width = x_of(beats_in(line.row))
   (top, height) = if has_two_rows { (-205, 530) } else { (-270, 385) }
   names = line.row.map(glyph => glyph.bird.title).join(", ")
   second_row = if has_two_rows { ". A second row faces {scene.lower.reading.name}" } else { "" }
 
-  <div class="wall" class.dawn={scene.is_dawn}>
+  <div class="wall" class.dawn={scene.is_dawn} class.unlit={is_dark}>
+    if is_dark { <p>"The wall is dark. Use your ears."</p> }
     <svg
       viewBox="{-margin} {top} {width + 2.0 * margin} {height}"
       role="img"
