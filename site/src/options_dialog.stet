@@ -2,11 +2,19 @@
 import widgets/dialog
 import ./judge { Pace }
 import ./options { Options, choose, least_delay, most_delay }
+import ./speaker { Speaker }
+import ./tuner { Tuner }
 
 pub view OptionsDialog(on.close) {
+  // The tuner's claps may still be playing.
+  fn close() {
+    Speaker.hush()
+    on.close()
+  }
+
   chosen = options.chosen
 
-  <dialog.Dialog aria-label="Settings" on.close={on.close()}>
+  <dialog.Dialog aria-label="Settings" on.close={close()}>
     <div class="stack">
       <h2>"Settings"</h2>
       <label>
@@ -55,7 +63,8 @@ pub view OptionsDialog(on.close) {
           "Raise this if you are always told that you are late, as with wireless headphones."
         </small>
       </label>
-      <button class="primary" on.click={on.close()}>"Done"</button>
+      <Tuner/>
+      <button class="primary" on.click={close()}>"Done"</button>
     </div>
   </dialog.Dialog>
 }

@@ -1,0 +1,37 @@
+import test_tabs { BrowserTab, css, wait }
+import ./narrator { Narrator }
+import ./player { FakeNarrator, FakeSpeaker, cues, open_game, wait_to_hear }
+
+with test_tabs, Speaker = FakeSpeaker {}, Narrator = FakeNarrator {}
+
+fn begin_measuring() -> BrowserTab {
+  tab = open_game()
+  tab.click("Open settings")
+  tab.type("Sound delay", "50")
+  tab.click("Measure the delay")
+  tab
+}
+
+test "tapping with the claps sets the delay, whatever it was before" {
+  tab = begin_measuring()
+  for clap in cues(_ => true) {
+    wait_to_hear(clap.at + 180)
+    tab.press_in(css("#tuner"), "space")
+  }
+
+  wait(3s)
+  expect tab.is_visible("Set to 180 ms.") and tab.value("Sound delay") == "180"
+}
+
+test "without taps the delay is left alone" {
+  tab = begin_measuring()
+  wait(11s)
+  expect tab.is_visible("Too few steady taps. Try again.") and tab.value("Sound delay") == "50"
+}
+
+test "closing the settings stops the claps" {
+  tab = begin_measuring()
+  hushes = Speaker.hush.calls.size
+  tab.click("Done")
+  expect Speaker.hush.calls.size == hushes + 1
+}
