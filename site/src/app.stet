@@ -7,7 +7,7 @@ import ./legend { Legend }
 import ./narrator { Narrator, WebNarrator }
 import ./options
 import ./options_dialog { OptionsDialog }
-import ./picture { Wall }
+import ./picture { Poem, Wall }
 import ./speaker { Speaker, WebSpeaker }
 
 with Speaker = WebSpeaker {}, Narrator = WebNarrator {}
@@ -77,12 +77,16 @@ view Chamber() {
     on.pointercancel={game.release_key(event.time_stamp)}
     on.contextmenu={if game.is_playing { event.prevent_default() }}
   >
-    <Wall
-      line={game.lesson.line}
-      scene={game.scene}
-      has_two_rows={game.lesson.kind == :duet}
-      is_dark={options.chosen.is_wall_hidden and not game.scene.is_dawn}
-    />
+    if game.lesson.kind == :song and game.stage is :finished(_) {
+      <Poem/>
+    } else {
+      <Wall
+        line={game.line}
+        scene={game.scene}
+        has_two_rows={game.lesson.kind == :duet}
+        is_dark={options.chosen.is_wall_hidden and not game.scene.is_dawn}
+      />
+    }
     <Lamps lit={game.scene.lamps}/>
     <div class="prompt">
       <h2>{game.prompt.heading}</h2>

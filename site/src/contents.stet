@@ -32,6 +32,7 @@ view Entry(lesson: Lesson) {
     match lesson.kind {
       :solo => "{lesson.number}"
       :duet => <Icon name={icons.arrow_right_left}/>
+      :song => <Icon name={icons.sunrise}/>
     }
   </button>
 }

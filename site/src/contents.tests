@@ -1,6 +1,9 @@
-import test_tabs { css }
+import test_tabs { css, wait }
 import ./narrator { Narrator }
-import ./player { FakeNarrator, FakeSpeaker, begin_first_line, heading, learn, open_game, play }
+import ./player {
+  FakeNarrator, FakeSpeaker, begin_first_line, cues, heading, learn, open_game, open_game_after,
+  play,
+}
 import ./speaker { Speaker }
 
 with test_tabs, Speaker = FakeSpeaker {}, Narrator = FakeNarrator {}
@@ -58,4 +61,22 @@ test "each line is passed by its rhythm and then by that rhythm backward" {
   learn(tab, forward)
   play(tab, backward)
   expect heading(tab) == "That’s it" and tab.is_visible("{title}, passed")
+}
+
+test "the morning song waits for every line" {
+  tab = open_game_after(List.filled_by(7, i => "line-{i + 2}"))
+  expect tab.is_disabled("The morning song, locked")
+}
+
+test "the morning song plays each hidden melody in turn, and ends with the whole poem" {
+  tab = open_game_after(List.filled_by(8, i => "line-{i + 1}"))
+  tab.click("The morning song")
+  tab.press("space")
+  expect heading(tab) == "Day follows night."
+  wait(4s)
+  expect heading(tab) == "Reeds, not rivers, outlast kings." and tab.count(css(".bird")) == 5
+  wait(35s)
+  expect cues(sound => sound is :flute(_)).size == 3 + 5 + 4 + 6 + 5 + 7 + 6 + 8
+  expect tab.texts(css(".poem strong")).last() == "Fly we home, not away, singing, never silent."
+  expect tab.is_visible("The morning song, passed")
 }

@@ -29,6 +29,12 @@ var heard = 0
 
 live pace = options.chosen.pace
 pub live is_playing = @stage is :playing(_)
+
+pub live line = match @stage {
+  :playing(session) | :paused(session) => session.line
+  else => @lesson.line
+}
+
 pub live scene = scene_at(@stage, @heard)
 pub live prompt = prompt_for(@stage, @lesson)
 pub live speech = if may_speak(@stage, @heard) { @prompt.spoken } else { "" }
@@ -100,7 +106,6 @@ fn begin() {
 
 fn play(take session: Session) {
   sound_round(session)
-  @heard = Speaker.now()
   @stage = :playing(session)
 }
 
@@ -143,16 +148,22 @@ task follow_the_music {
 }
 
 fn conclude(take session: Session) {
-  if session.conclude(Speaker.now() + notice) {
-    sound_round(session)
-    @stage = :playing(session)
+  earliest = Speaker.now() + notice
+  if session.conclude(earliest) {
+    // A lesson counts as soon as there is nothing left to play, even if its ending isn't heard out.
+    if not session.round.phase.is_played { record_lesson() }
+    play(session)
+  } else if session.next_verse(earliest) is some(verse) {
+    play(verse)
   } else {
+    record_lesson()
     @stage = :finished(session)
   }
+}
 
-  // The lesson counts as soon as there is nothing left to play, even if its ending isn't heard out.
+fn record_lesson() {
   id = @lesson.id
-  if not session.round.phase.is_played { @saved_progress.change(it => it.record(id)) }
+  @saved_progress.change(it => it.record(id))
 }
 
 // A hidden page gets no frames, and a key that is let go in another window is never reported.

@@ -59,6 +59,12 @@ fn ending(lesson: Lesson) -> Prompt {
       "You played, “{as_carved}” Your echo answered, “{turned}”",
       "Go on",
     )
+    :song => Prompt {
+      heading: "The whole wall, from its other end",
+      detail: "Not one word was changed. It was only a matter of which way the birds face.",
+      key_does: "Go on",
+      spoken: "The wall now says: {lines.map(line => line.turned).join(" ")} Press the key to go on.",
+    }
   }
 }
 
@@ -96,6 +102,7 @@ fn standing_still(session: Session) -> Prompt {
     :backward => playing("Once more, backward", remark else nudge)
     :duet => playing("Once more, against your echo", remark else nudge)
     :answer => listening("That’s it", "Now the birds sing it your way.")
+    :melody if session.kind == :song => listening(session.line.turned, "The morning song")
     :melody => listening("The hidden melody", "It was in the same notes all along.")
     :chorus => listening("Both ways at once", "The line is its own accompaniment.")
   }

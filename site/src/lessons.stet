@@ -3,7 +3,7 @@ import ./course { Kind }
 import ./wall { Line, lines }
 
 // `id` is saved with the player's progress. `brief` is shown and spoken before the lesson begins.
-pub data Lesson { key id: Text, kind: Kind, number: Int, title: Text, line: Line, brief: Text }
+pub data Lesson { key id: Text, kind: Kind, number: Int = 0, title: Text, line: Line, brief: Text }
 
 fn solo(number: Int, brief: Str) -> Lesson {
   Lesson {
@@ -50,4 +50,11 @@ pub const lessons: List<Lesson> = [
   ),
   solo(8, "The last line is the longest. Listen as many times as you like."),
   duet(8, "One last duet. You and your echo set out from opposite ends, and cross in the middle."),
+  Lesson {
+    id: "song",
+    kind: :song,
+    title: "The morning song",
+    line: lines[0],
+    brief: "You have turned every line. The wall was carved as a lament, but it isn’t one any more. There is nothing to play: just listen.",
+  },
 ]

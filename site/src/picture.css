@@ -1,6 +1,7 @@
 /* Sandstone by lamplight, between two painted borders. */
 .wall {
   --cut: #5a3c20;
+  --height: clamp(13rem, min(100dvh - 28.5rem, 62vw), 34rem);
   --blocks: repeating-linear-gradient(
     90deg,
     var(--blue) 0 34px, var(--chalk) 0 40px, var(--red) 0 74px, var(--chalk) 0 80px,
@@ -48,7 +49,7 @@
 svg {
   display: block;
   width: min(100%, 74rem);
-  height: clamp(13rem, min(100dvh - 28.5rem, 62vw), 34rem);
+  height: var(--height);
   margin-inline: auto;
   overflow: visible;
 }
@@ -89,6 +90,21 @@ text { fill: var(--soot); font-family: var(--font-heading); text-anchor: middle 
 .star, .thread { stroke: var(--blue); stroke-linecap: round }
 .star { stroke-width: 5 }
 .thread { stroke-width: 2.5; stroke-dasharray: 0 8 }
+
+.poem {
+  position: relative;
+  display: grid;
+  align-content: space-evenly;
+  gap: 0.3rem;
+  min-height: var(--height);
+  margin: 0;
+  padding: 1rem;
+  color: var(--soot);
+  font: clamp(0.9rem, 2vw, 1.35rem) / 1.2 var(--font-heading);
+}
+
+.poem li { display: grid; grid-template-columns: 1fr 1fr; gap: 2em; margin: 0 }
+.poem span { color: var(--cut); font-style: italic; text-align: right }
 
 @media (width < 40rem) {
   .wall::after { opacity: 0.4 }

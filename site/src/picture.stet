@@ -2,7 +2,7 @@
 import ./birds { Facing, Glyph, beats_in, notes }
 import ./carvings { Carving }
 import ./scene { Ink, Pose, Scene, perch_of }
-import ./wall { Line }
+import ./wall { Line, lines }
 
 const beat_width = 100.0
 const margin = 80.0
@@ -43,6 +43,17 @@ pub view Wall(line: Line, scene: Scene, has_two_rows: Bool, is_dark: Bool) {
         <Words line={line} singer={scene.pose.singer}/>
       }
     </svg>
+  </div>
+}
+
+// Every line, as it was carved and as it reads now.
+pub view Poem() {
+  <div class="wall dawn">
+    <ol class="poem">
+      for i, line in lines key i {
+        <li><span>{line.as_carved}</span><strong>{line.turned}</strong></li>
+      }
+    </ol>
   </div>
 }
 

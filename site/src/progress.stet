@@ -1,7 +1,7 @@
 // Which lessons the player has passed.
 import json { Json }
 import ./lessons { Lesson, lessons }
-import ./wall { Line }
+import ./wall { Line, lines }
 
 pub data Progress { passed: List<Text> = [] }
 pub Progress is Json
@@ -15,11 +15,12 @@ pub fn Progress.record(edit self, id: Text) {
   if not @passed.has(id) { @passed.push(id) }
 }
 
-// A duet lets its line be heard backward, so that line has to have been played backward first.
+// A duet or the song lets lines be heard backward, so they have to have been played that way first.
 pub fn Progress.is_open(self, lesson: Lesson) -> Bool {
   match lesson.kind {
     :solo => true
     :duet => @has_turned(lesson.line)
+    :song => lines.all(line => @has_turned(line))
   }
 }
 

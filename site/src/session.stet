@@ -1,11 +1,11 @@
 // A lesson that is being played. It collects the player's presses, and moves from round to round.
 // Each press is timed by the moment of the music that was reaching the player's ears.
 import ./birds { Pitch }
-import ./course { Kind, Standing }
+import ./course { Kind, Phase, Standing, lamps_to_light }
 import ./cue { Sound }
 import ./judge { Pace, Span, Verdict, verdict_on }
 import ./round { Round }
-import ./wall { Line }
+import ./wall { Line, lines }
 
 // A round that has been played and judged.
 pub data Pass { round: Round, presses: List<Span>, verdict: Verdict }
@@ -24,13 +24,22 @@ pub type Session {
   claim if @round.phase == :duet { @round.recording.size == @line.row.size }
 
 pub fn Session.new(kind: Kind, line: Line, pace: Pace, start: Int) -> Session {
-  claim result.round.phase == :along
+  claim kind == :song or result.round.phase == :along
 
+  phase: Phase = if kind == :song { :melody } else { :along }
   Session {
     kind,
     line,
-    round: Round { row: line.row, pace, previous: :along, phase: :along, start },
+    round: Round { row: line.row, pace, previous: phase, phase, start },
+    standing: Standing { phase, lamps: if kind == :song { lamps_to_light } else { 0 } },
   }
+}
+
+// The song goes straight on from each line's melody to the next one's.
+pub fn Session.next_verse(self, earliest: Int) -> Session? {
+  if @kind != :song { return none }
+  next = try lines.get((try lines.find(@line)) + 1)
+  Session(:song, next, @round.pace, @round.followed_by(:melody, earliest).start)
 }
 
 pub fn Session.press(edit self, heard: Int) {
