@@ -33,6 +33,7 @@ view Entry(lesson: Lesson) {
       :solo => "{lesson.number}"
       :duet => <Icon name={icons.arrow_right_left}/>
       :song => <Icon name={icons.sunrise}/>
+      :quarry => <Icon name={icons.infinity}/>
     }
   </button>
 }

@@ -80,3 +80,27 @@ test "the morning song plays each hidden melody in turn, and ends with the whole
   expect tab.texts(css(".poem strong")).last() == "Fly we home, not away, singing, never silent."
   expect tab.is_visible("The morning song, passed")
 }
+
+// Spells the rhythm of the birds on the wall, as they are carved and as they will be when turned.
+fn rhythms_of(words: [Text]) -> (Text, Text) {
+  forward = words.join("").replace("kraa", "x.")
+  backward = words.reversed().join("").replace("kraa", ".x")
+  (
+    forward.replace("hoo", "O-").replace("pip", "x"),
+    backward.replace("hoo", "O-").replace("pip", "x"),
+  )
+}
+
+test "the quarry has another line as soon as one is turned" {
+  tab = open_game_after([])
+  tab.click("The quarry")
+  words = tab.texts(css(".word"))
+  (forward, backward) = rhythms_of(words)
+  tab.press("space")
+  learn(tab, forward)
+  play(tab, backward)
+  wait(15s)
+  expect heading(tab) == "You turned it"
+  tab.press("space")
+  expect heading(tab) == "The quarry" and tab.texts(css(".word")) != words
+}

@@ -4,7 +4,7 @@ import ./birds { Facing }
 pub const lamps_to_light = 3
 const tries_per_turn = 2
 
-pub type Kind = solo | duet | song
+pub type Kind = solo | duet | song | quarry
 
 // `facing` is the way that the player's row faces. In a duet it stays, and a second row is the one
 // that has turned. `is_played` is false where the player only listens.

@@ -8,6 +8,7 @@ import ./lessons { Lesson }
 import ./narrator { Narrator }
 import ./options
 import ./progress { Progress }
+import ./quarry { fresh_line }
 import ./scene { scene_at }
 import ./score { cues_for }
 import ./session { Session }
@@ -78,6 +79,7 @@ pub fn go_on() {
     :playing(_) => {}
     :paused(session) if session.round.pace != @pace => begin()
     :paused(session) => resume(session)
+    :finished(_) if @lesson.kind == :quarry => open(@lesson)
     :finished(_) => browse(1)
   }
 }
@@ -92,6 +94,7 @@ pub fn open(chosen: Lesson) {
   if not wake() { return }
   Speaker.hush()
   @lesson = chosen
+  if chosen.kind == :quarry { @lesson.line = fresh_line(Random.below(1_000_000_000)) }
   @stage = :briefing
 }
 

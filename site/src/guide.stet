@@ -53,7 +53,8 @@ fn waiting(heading: Str, detail: Str, key_does: Str) -> Prompt {
 fn ending(lesson: Lesson) -> Prompt {
   Line { as_carved, turned, .. } = lesson.line
   match lesson.kind {
-    :solo => waiting("You turned it", "It said, “{as_carved}” Now it says, “{turned}”", "Go on")
+    :solo | :quarry =>
+      waiting("You turned it", "It said, “{as_carved}” Now it says, “{turned}”", "Go on")
     :duet => waiting(
       "You met yourself coming back",
       "You played, “{as_carved}” Your echo answered, “{turned}”",

@@ -1,5 +1,6 @@
 // The things to play, in the order in which they are offered.
 import ./course { Kind }
+import ./quarry { fresh_line }
 import ./wall { Line, lines }
 
 // `id` is saved with the player's progress. `brief` is shown and spoken before the lesson begins.
@@ -56,5 +57,12 @@ pub const lessons: List<Lesson> = [
     title: "The morning song",
     line: lines[0],
     brief: "You have turned every line. The wall was carved as a lament, but it isn’t one any more. There is nothing to play: just listen.",
+  },
+  Lesson {
+    id: "quarry",
+    kind: :quarry,
+    title: "The quarry",
+    line: fresh_line(0),
+    brief: "Here the birds are freshly carved, and each visit brings a new line. Learn it, and turn it.",
   },
 ]

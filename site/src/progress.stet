@@ -18,7 +18,7 @@ pub fn Progress.record(edit self, id: Text) {
 // A duet or the song lets lines be heard backward, so they have to have been played that way first.
 pub fn Progress.is_open(self, lesson: Lesson) -> Bool {
   match lesson.kind {
-    :solo => true
+    :solo | :quarry => true
     :duet => @has_turned(lesson.line)
     :song => lines.all(line => @has_turned(line))
   }
