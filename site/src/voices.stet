@@ -37,12 +37,12 @@ pub fn layers_of(sound: Sound, seconds: F64) -> List<Layer> {
     :echo(pitch) => pipe(pitch, seconds).map(run_backward)
     :harp(semitones) => pluck(hertz_of(semitones - 12))
     :drone => drone(seconds)
-    :pulse => [thud(170.0, 0.16, 0.14), hiss(2600.0, 1.0, 0.07, 0.03)]
+    :pulse => [thud(190.0, 0.18, 0.18), hiss(2600.0, 1.0, 0.14, 0.05)]
     :clap(is_last) => clap(if is_last { 1500.0 } else { 1000.0 })
     :step(height) => footstep(hertz_of(2 * height - 5))
     :scrape => [Layer { wave: :noise, band: Band { hertz: 1300.0, sharpness: 1.5 }, level: grit }]
     :stamp(is_last) => stamp(if is_last { 330.0 } else { 220.0 })
-    :bell(rank) => bell(hertz_of(12 + Pitch.all[rank + 1].semitones))
+    :bell(rank) => bell(hertz_of(12 + Pitch.all[rank].semitones))
     :knock => [thud(130.0, 0.4, 0.3), thud(138.0, 0.2, 0.5), hiss(320.0, 2.0, 1.2, 0.25)]
   }
 }
@@ -118,7 +118,7 @@ fn rasp(hertz: F64, seconds: F64) -> List<Layer> {
   throat = [650.0, 1500.0].map(formant => Layer {
     wave: :sawtooth,
     pitch: [(0.0, hertz * 1.1), (0.08, hertz)],
-    level: sustained(0.55, seconds * 0.85),
+    level: sustained(0.36, seconds * 0.85),
     band: Band { hertz: formant, sharpness: 2.0 },
     vibrato: Vibrato { hertz: 43.0, cents: 170.0 },
   })
@@ -168,10 +168,10 @@ fn drone(seconds: F64) -> List<Layer> {
   [-15, -8].map(semitones => Layer { wave: :triangle, pitch: steady(hertz_of(semitones)), level })
 }
 
-fn clap(hertz: F64) -> List<Layer> { [ring(hertz, 0.2, 0.08), hiss(hertz * 2.0, 1.5, 0.6, 0.08)] }
+fn clap(hertz: F64) -> List<Layer> { [ring(hertz, 0.22, 0.12), hiss(hertz * 2.0, 1.5, 0.6, 0.08)] }
 
 fn footstep(hertz: F64) -> List<Layer> {
-  [thud(hertz, 0.3, 0.13), ring(hertz * 2.76, 0.12, 0.07), hiss(hertz * 5.0, 3.0, 0.5, 0.09)]
+  [thud(hertz, 0.36, 0.24), ring(hertz * 2.76, 0.15, 0.14), hiss(hertz * 5.0, 3.0, 0.6, 0.16)]
 }
 
 const grit: Curve = [(0.0, silence), (0.05, 0.3), (0.13, 0.06), (0.22, 0.35), (0.34, silence)]
@@ -191,7 +191,7 @@ pub const pipe_tail: Curve = [(0.0, 1.0), (0.05, 0.5), (0.22, 0.15), (0.3, silen
 pub fn pipe(pitch: Pitch, seconds: F64) -> List<Layer> {
   attack = 0.008
   release = max(seconds, 2.0 * attack)
-  [(Wave.triangle, 0.15), (Wave.square, 0.025)].map(((wave, peak)) => {
+  [(Wave.triangle, 0.19), (Wave.square, 0.035)].map(((wave, peak)) => {
     onset: Curve = [(0.0, silence), (attack, peak)]
     tail = pipe_tail.map(((time, share)) => (release + time, max(peak * share, silence)))
     Layer { wave, pitch: steady(hertz_of(pitch.semitones)), level: onset + tail }
