@@ -77,7 +77,7 @@ h1 { color: var(--gold); font-size: 1.5rem; font-weight: 400 }
 #key strong { font: 1.45rem/1.2 var(--font-heading) }
 #key small { color: inherit }
 
-#key.down {
+#key.down, #key:active {
   translate: 0 5px;
   background: #ffe9ad;
   box-shadow: 0 0 2.5rem #e9b94980, inset 0 0 0 5px #ffe9ad, inset 0 0 0 7px #7d5618;

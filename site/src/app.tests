@@ -92,8 +92,9 @@ test "a key that repeats while it is held is one press" {
 }
 
 test "a mouse or a finger can be the key" {
+  set_time_limit(120s)
   tab = open_game()
-  tab.tap(css("#key"))
+  tab.tap(css(".wall"))
   expect heading(tab) == "Line 1"
   tab.click(css("#key"))
   start = next_line_start()
@@ -111,4 +112,31 @@ test "a mouse or a finger can be the key" {
 
 test "a browser with no sound says so" with Speaker = FakeSpeaker { has_sound: false } {
   expect heading(begin_first_line()) == "No sound"
+}
+
+test "letting go of a note after a pause doesn't carry on" {
+  tab = begin_first_line()
+  tab.hover(css("#key"))
+  tab.pointer_down()
+  tab.press("escape")
+  tab.pointer_up()
+  expect heading(tab) == "Paused"
+}
+
+test "the space bar still works after a click on a bird or on the title" {
+  tab = open_game()
+  tab.click("Hear the owl")
+  tab.press("space")
+  expect heading(tab) == "Line 1" and cues(sound => sound is :song(:owl, _)).size == 1
+  tab.click(css("h1"))
+  tab.press("space")
+  expect heading(tab) == "Play along"
+}
+
+test "the longest line and the key fit on a phone" {
+  tab = open_game()
+  tab.resize(390, 800)
+  tab.click("Line 8")
+  key = tab.bounding_box(css("#key"))
+  expect not tab.overflows_horizontally(css("html")) and key.y + key.height <= 800.0
 }

@@ -16,7 +16,11 @@ pub view Legend() {
         class="plain"
         aria-label="Hear the {bird.title}"
         disabled={game.is_playing}
-        on.click={game.hear_bird(bird)}
+        on.click={
+          game.hear_bird(bird)
+          // After a mouse has been here, the space bar should still start the lesson.
+          if event.click_count > 0 { Window.focus("key") }
+        }
       >
         <svg viewBox="-80 -185 185 190" aria-hidden="true"><Carving bird={bird}/></svg>
         <span><strong>{bird.title}</strong><small>{how_to_play(bird)}</small></span>

@@ -19,3 +19,10 @@ test "the page can be reloaded in the middle of a round" with test_tabs {
   tab.press("space")
   expect heading(tab) == "Line 1"
 }
+
+test "nothing that is pressed at random breaks the page" with test_tabs {
+  set_time_limit(120s)
+  tab = open_game()
+  tab.run_random_steps(40)
+  expect heading(tab) != ""
+}

@@ -32,6 +32,8 @@ pub view Tuner() {
       type="button"
       id="tuner"
       on.pointerdown={tap(event.time_stamp)}
+      // A phone allows no sound until the finger lifts.
+      on.click={_ = Speaker.wake()}
       on.keydown={if event.key is " " | "Enter" and not event.repeat { tap(event.time_stamp) }}
     >
       if @first_clap is none { "Measure the delay" } else { "Tap here with each clap" }
