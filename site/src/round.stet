@@ -2,7 +2,7 @@
 // line itself, and a breath. Times are milliseconds on the clock by which sounds are played.
 import ./birds { Note, Row, beats_in, notes }
 import ./course { Phase }
-import ./judge { Pace, Span }
+import ./judge { Pace, Span, verdict_on }
 
 pub const walk_beats = 8
 pub const count_beats = 4
@@ -77,4 +77,18 @@ pub fn Round.followed_by(self, phase: Phase, earliest: Int) -> Round {
   claim result.previous == @phase and result.phase == phase and result.row == @row
 
   Round { ..self, previous: @phase, phase, start: @beat_from(max(@end(), earliest)) }
+}
+
+// Someone who plays just what the birds would sing is never told that they slipped.
+pub proof fn exact_playing_is_clean(round: Round) {
+  claim verdict_on(round.targets(), round.targets(), round.pace) == :clean
+}
+
+// No pass is clean if the key was down in the middle of a rest, whichever way the birds face.
+pub proof fn rests_have_to_be_kept(round: Round, presses: [Span], beat: Int) {
+  require every note in round.notes() { beat < note.start or beat >= note.start + note.bird.sung }
+  require verdict_on(presses, round.targets(), round.pace) == :clean
+
+  spec middle = beat * round.pace.beat + round.pace.beat / 2
+  claim every i in 0..presses.size { presses[i].to < middle or presses[i].from > middle }
 }

@@ -1,4 +1,3 @@
-import ./judge { verdict_on }
 import ./wall { lines }
 
 // The third line is a chick, a vulture, a chick and an owl, which take six beats.
