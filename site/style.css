@@ -35,7 +35,15 @@ main > header {
   padding: 0.9rem 1.5rem;
 }
 
-h1 { color: var(--gold); font-size: 1.5rem; font-weight: 400 }
+h1 { margin: 0; color: var(--gold); font-size: 1.5rem; font-weight: 400 }
+
+/* Equal shares on both sides keep the lessons in the middle. */
+@media (width >= 68rem) {
+  h1, .tools { flex: 1; white-space: nowrap }
+  .tools { justify-content: end }
+}
+
+#tuner { touch-action: manipulation }
 
 .chamber {
   display: flex;

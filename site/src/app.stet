@@ -27,7 +27,7 @@ view Page() {
 view Tools() {
   var is_choosing = false
 
-  <div class="row">
+  <div class="row tools">
     <button
       class="ghost icon"
       aria-label="Pause"

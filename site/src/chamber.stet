@@ -20,7 +20,8 @@ pub view Chamber() {
     if event.click_count == 0 or not @was_pressed_in_play { game.go_on() }
   }
 
-  <section
+  <div
+    role="presentation"
     class="chamber"
     class.playing={game.is_playing}
     on.click={on_click(event)}
@@ -46,7 +47,7 @@ pub view Chamber() {
       <p>{game.prompt.detail}</p>
     </div>
     <Key/>
-  </section>
+  </div>
 }
 
 view Key() {

@@ -64,7 +64,7 @@ svg {
 .playhead { fill: var(--gold); stroke: var(--soot); stroke-width: 2.5 }
 .arrow { fill: var(--red); stroke: var(--soot); stroke-width: 2.5; stroke-linejoin: round }
 
-.ink { stroke: #a32a14; stroke-width: 5; stroke-linecap: round }
+.ink { stroke: #a32a14; stroke-width: 5 }
 .ink.good { stroke: var(--blue); stroke-width: 11 }
 
 text { fill: var(--soot); font-family: var(--font-heading); text-anchor: middle }
@@ -108,4 +108,5 @@ text { fill: var(--soot); font-family: var(--font-heading); text-anchor: middle 
 
 @media (width < 40rem) {
   .wall::after { opacity: 0.4 }
+  .word { font-size: 29px }
 }

@@ -8,7 +8,7 @@ const beat_width = 100.0
 const margin = 80.0
 
 // The gap on each side of a note's groove, which keeps two notes apart.
-const inset = 9.0
+const inset = 5.0
 
 fn x_of(beats: Int) -> F64 { F64(beats) * beat_width }
 
@@ -147,5 +147,5 @@ view Stars(row: [Glyph], shown: Int) {
 
 fn star_over(row: [Glyph], index: Int) -> (F64, F64) {
   lowest = row.map(glyph => glyph.pitch.semitones).min() else panic("a row has at least one bird")
-  (perch_of(row, index) * beat_width, -196.0 - 4.5 * F64(row[index].pitch.semitones - lowest))
+  (perch_of(row, index) * beat_width, -196.0 - 4.0 * F64(row[index].pitch.semitones - lowest))
 }

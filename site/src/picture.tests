@@ -53,5 +53,5 @@ test "the sun rises on a turned line, and its melody is drawn in stars" {
 
   // The owl's note is five semitones above the last chick's.
   expect tab.count(css(".star[transform='translate(350 -196)']")) == 1
-  expect tab.count(css(".star[transform='translate(100 -218.5)']")) == 1
+  expect tab.count(css(".star[transform='translate(100 -216)']")) == 1
 }

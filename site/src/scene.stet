@@ -148,7 +148,7 @@ fn ink_of(round: Round, presses: [Span]) -> List<Ink> {
   })
 }
 
-// A bird stands over the beats that it sings, and the vulture's tail hangs over its rest.
+// A bird stands over the beats that it sings, though the vulture needs some of its rest's room too.
 pub fn perch_of(row: [Glyph], index: Int) -> F64 {
   bird = row[index].bird
   F64(beats_in(row[..index])) + (if bird == :vulture { 0.75 } else { F64(bird.sung) / 2.0 })
