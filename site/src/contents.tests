@@ -74,7 +74,7 @@ test "the morning song plays each hidden melody in turn, and ends with the whole
   tab.press("space")
   expect heading(tab) == "Day follows night."
   wait(4s)
-  expect heading(tab) == "Reeds, not rivers, outlast kings." and tab.count(css(".bird")) == 5
+  expect heading(tab) == "Ahead lies river, not desert." and tab.count(css(".bird")) == 5
   wait(35s)
   expect cues(sound => sound is :flute(_)).size == 3 + 5 + 4 + 6 + 5 + 7 + 6 + 8
   expect tab.texts(css(".poem strong")).last() == "Fly we home, not away, singing, never silent."

@@ -28,8 +28,8 @@ pub const lines: List<Line> = [
   },
   Line {
     row: row_of([:owl, :chick, :chick, :owl, :chick], [:mi, :re, :mi, :sol, :la]),
-    as_carved: "Kings outlast rivers, not reeds.",
-    turned: "Reeds, not rivers, outlast kings.",
+    as_carved: "Desert, not river, lies ahead.",
+    turned: "Ahead lies river, not desert.",
   },
   Line {
     row: row_of([:chick, :vulture, :chick, :owl], [:do, :low_la, :re, :mi]),
