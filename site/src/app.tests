@@ -140,3 +140,19 @@ test "the longest line and the key fit on a phone" {
   key = tab.bounding_box(css("#key"))
   expect not tab.overflows_horizontally(css("html")) and key.y + key.height <= 800.0
 }
+
+test "a page that is held up waits for a later beat, and loses none of its count" {
+  tab = begin_first_line()
+  tab.set_frame_rate(1)
+  wait(30s)
+  claps = cues(sound => sound is :clap(_))
+  expect claps.size >= 24 and claps.all(cue => (cue.at - 500) % 450 == 0)
+}
+
+test "a touch that is interrupted lets go of the key" {
+  tab = begin_first_line()
+  tab.finger_down(css(".prompt"), 20.0, 20.0)
+  expect tab.count(css("#key.down")) == 1
+  tab.cancel_touch()
+  expect tab.count(css("#key.down")) == 0
+}

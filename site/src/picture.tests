@@ -1,7 +1,8 @@
 import test_tabs { BrowserTab, css, wait }
 import ./narrator { Narrator }
 import ./player {
-  FakeNarrator, FakeSpeaker, begin_first_line, learn, next_line_start, play, wait_to_hear,
+  FakeNarrator, FakeSpeaker, begin_first_line, learn, next_line_start, open_game, play,
+  wait_to_hear,
 }
 import ./speaker { Speaker }
 
@@ -39,6 +40,9 @@ test "turned birds keep their places, keep still, and are played from the right"
   tab.key_up("space")
   wait(200ms)
   expect owl_transform(tab) == "translate(100 0) scale(-1 1)"
+  expect tab.name_of(css(".wall svg"))
+    == "Carved birds, facing right: owl, quail chick, quail chick"
+  expect tab.attribute(css(".arrow"), "d") == "M445,14 l-26,14 l26,14Z"
   expect tab.count(css(".singing, .playhead, .star")) == 0
   expect (tab.attribute(css(".ink"), "x1"), tab.attribute(css(".ink"), "x2")) == ("380", "400")
 }
@@ -54,4 +58,14 @@ test "the sun rises on a turned line, and its melody is drawn in stars" {
   // The owl's note is five semitones above the last chick's.
   expect tab.count(css(".star[transform='translate(350 -196)']")) == 1
   expect tab.count(css(".star[transform='translate(100 -216)']")) == 1
+}
+
+test "a groove is as long as its note, and a ring marks the beat of the vulture's rest" {
+  tab = open_game()
+  tab.click("Line 3")
+  for (x, width) in [(5, 90), (105, 90), (305, 90), (405, 190)] {
+    expect tab.count(css(".groove[x='{x}'][width='{width}']")) == 1
+  }
+
+  expect tab.attribute(css(".rest"), "cx") == "250"
 }

@@ -25,7 +25,10 @@ pub FakeSpeaker is Speaker {
     page_time.to_int_clamped(0, Int.max_value()) - latency
   }
 
-  fn play(self, _cue: Cue) {}
+  fn play(self, cue: Cue) {
+    if cue.at < audio_time() { panic("a sound was scheduled too late to be heard") }
+  }
+
   fn hush(self) {}
   fn start_pipe(self, _pitch: Pitch) {}
   fn stop_pipe(self) {}

@@ -32,3 +32,10 @@ test "the hidden melody is the line's own notes backward, with its rest" {
   expect tune.map(cue => cue.sound) == [:flute(:mi), :flute(:re), :flute(:low_la), :flute(:do)]
   expect tune.map(cue => (cue.at, cue.length)) == [(0, 900), (900, 450), (1800, 450), (2250, 900)]
 }
+
+test "a duet's chorus has the birds going forward and the flute going backward" {
+  expect heard(:duet, :chorus, sound => sound is :song(_, _)).map(cue => cue.at)
+    == [0, 450, 1350, 1800]
+  expect heard(:duet, :chorus, sound => sound is :flute(_)).map(cue => cue.at)
+    == [0, 900, 1800, 2250]
+}
