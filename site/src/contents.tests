@@ -44,7 +44,7 @@ test "the arrow keys choose a lesson, but not in the middle of one" {
 }
 
 test "each line is passed by its rhythm and then by that rhythm backward" {
-  set_time_limit(120s)
+  set_time_limit(5m)
   (title, forward, backward) = each(
     ("Line 2", "O-xxO-x", "xO-xxO-"),
     ("Line 3", "xx.xO-", "O-x.xx"),

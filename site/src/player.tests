@@ -15,18 +15,22 @@ const page_opened = 1_803_891_600_000
 
 fn audio_time() -> Int { Clock.now().ms() - page_opened }
 
-pub data FakeSpeaker { has_sound: Bool = true }
+// The test's own clock lags during a wait, so the fake also follows the page's time stamps.
+pub data FakeSpeaker { has_sound: Bool = true, latest_stamp: Int = 0 }
 
 pub FakeSpeaker is Speaker {
   fn wake(self) -> Bool { @has_sound }
-  fn now(self) -> Int { audio_time() }
+  fn now(self) -> Int { max(audio_time(), @latest_stamp) }
 
-  fn heard_at(self, page_time: F64) -> Int {
-    page_time.to_int_clamped(0, Int.max_value()) - latency
+  fn heard_at(edit self, page_time: F64) -> Int {
+    @latest_stamp = page_time.to_int_clamped(0, Int.max_value())
+    @latest_stamp - latency
   }
 
   fn play(self, cue: Cue) {
-    if cue.at < audio_time() { panic("a sound was scheduled too late to be heard") }
+    if cue.at < max(audio_time(), @latest_stamp) {
+      panic("a sound was scheduled too late to be heard")
+    }
   }
 
   fn hush(self) {}
