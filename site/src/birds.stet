@@ -75,7 +75,7 @@ pub proof fn turning_reverses_the_notes(row: [Glyph]) {
   }
 }
 
-spec fn is_rest(reading: [Note], beat: Int) -> Bool {
+pub spec fn is_rest(reading: [Note], beat: Int) -> Bool {
   every note in reading { beat < note.start or beat >= note.start + note.bird.sung }
 }
 

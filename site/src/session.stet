@@ -1,6 +1,6 @@
 // A lesson that is being played. It collects the player's presses, and moves from round to round.
 // Each press is timed by the moment of the music that was reaching the player's ears.
-import ./birds { Pitch }
+import ./birds { Pitch, beats_in, is_rest }
 import ./course { Kind, Phase, Standing, lamps_to_light }
 import ./cue { Sound }
 import ./judge { Pace, Span, Verdict, verdict_on }
@@ -43,19 +43,42 @@ pub fn Session.next_verse(self, earliest: Int) -> Session? {
 }
 
 pub fn Session.press(edit self, heard: Int) {
+  claim self == Session { ..old self, held_since: (old @held_since) else heard }
+
   if @held_since is none { @held_since = heard }
 }
 
 pub fn Session.release(edit self, heard: Int) {
+  claim self == Session { ..old self, released: old @presses(heard), held_since: none }
+
   @released = @presses(heard)
   @held_since = none
 }
 
 // This round's presses so far, including one that is still being held.
 pub fn Session.presses(self, heard: Int) -> List<Span> {
+  // No press is forgotten, moved or made up.
+  spec start = @round.line_start()
+  claim match @held_since {
+    some(since) if counts(since - start, max(since, heard) - start, @round) => result.size
+        == @released.size + 1
+      and result[..@released.size] == @released
+      and result[@released.size].from == since - start
+      and result[@released.size].to == max(since, heard) - start
+    else => result == @released
+  }
+
   down = @held_since else return @released
   held = Span { from: down - @round.line_start(), to: max(down, heard) - @round.line_start() }
   if is_part_of_line(held, @round) { @released + [held] } else { @released }
+}
+
+// A press counts if it begins between a third of a beat after the last of the count and half a beat
+// after the line's end. An earlier one counts if it lasts to the middle of the line's first beat.
+pub spec fn counts(from: Int, to: Int, round: Round) -> Bool {
+  beat = round.pace.beat
+  reaches_line = 3 * (from + beat) > beat or 2 * to >= beat
+  round.phase.is_played and reaches_line and 2 * (from - beats_in(round.row) * beat) < beat
 }
 
 // Tapping along with the footsteps or the count does no harm, unless the key stays down.
@@ -80,6 +103,16 @@ pub fn Session.pipe_pitch(self, heard: Int) -> Pitch {
 pub fn Session.conclude(edit self, earliest: Int) -> Bool {
   spec was = old @round
   spec is_clean = verdict_on(old @presses(@round.deadline()), was.targets(), was.pace) == :clean
+
+  // The verdict that is given out is on all of the presses that count, and the next pass has none.
+  claim if result {
+    @last_pass is some(pass)
+      and pass.round == was
+      and pass.presses == old @presses(@round.deadline())
+      and pass.verdict == verdict_on(pass.presses, was.targets(), was.pace)
+  }
+
+  claim if result { @released.is_empty() and @held_since is none }
 
   // The birds sing a line turned just after the player has played it backward without a slip.
   claim if result {
@@ -137,4 +170,33 @@ pub fn Session.verdict_sound(self) -> Sound? {
     :clean => :bell(@standing.lamps + (if pass.round.phase == :along { 0 } else { 1 }))
     :slipped(_, _) | :extra(_) => :knock
   }
+}
+
+// A press breaks a rest if it covers the rest's middle, or if it begins anywhere in the rest and
+// isn't just early for a note. Times are from the start of the line.
+spec fn breaks_rest(from: Int, to: Int, rest: Int, round: Round) -> Bool {
+  beat = round.pace.beat
+  covers_middle = from <= rest * beat + beat / 2 <= to
+  begins_in_it = rest * beat <= from < (rest + 1) * beat
+  is_early = any note in round.notes() { 0 < 3 * (note.start * beat - from) <= beat }
+  covers_middle or (begins_in_it and not is_early)
+}
+
+// A key that goes down and up so as to break one of the line's rests spoils the pass, whatever was
+// pressed before it and whatever is pressed after. That includes an opening or a closing rest.
+pub proof fn a_broken_rest_spoils_the_pass(
+  session: Session,
+  down: Int,
+  up: Int,
+  rest: Int,
+  whole_pass: [Span],
+) {
+  spec round = session.round
+
+  require round.phase.is_played and 0 <= rest < beats_in(round.row) and is_rest(round.notes(), rest)
+  require session.held_since == down
+  require breaks_rest(down - round.line_start(), up - round.line_start(), rest, round)
+  require whole_pass.starts_with(session.presses(up))
+
+  claim verdict_on(whole_pass, round.targets(), round.pace) != :clean
 }

@@ -37,6 +37,36 @@ test "tapping with the count is harmless, but holding the key on from it isn't" 
   expect session.verdict_sound() is none
 }
 
+// The sixth line takes ten beats, and its last, from 4050 to 4500, is a rest.
+const sixth: List<(Int, Int)> = [
+  (0, 700), (900, 980), (1350, 1430), (1800, 2500), (2700, 2780), (3150, 3230), (3600, 3680),
+]
+
+test "a tap anywhere in a closing rest spoils the pass, and one in the breath after it doesn't" {
+  var session = Session(:solo, lines[5], :steady, 0)
+  for tap in [4050, 4274, 4275, 4400, 4499, 4500, 4724] {
+    expect session.play(sixth + [(tap, tap + 20)]) == :extra(7)
+  }
+
+  expect session.play(sixth + [(4725, 4745)]) == :clean
+}
+
+test "an opening rest can't be tapped in, or held through from the count" {
+  var session = Session(:solo, lines[5], :steady, 0)
+  for _ in 0..3 { _ = session.play(sixth) }
+
+  turned: List<(Int, Int)> = [
+    (450, 530), (900, 980), (1350, 1430), (1800, 2500), (2700, 2780), (3150, 3230), (3600, 4300),
+  ]
+  (stray, verdict) = each(
+    ((0, 20), Verdict.extra(0)),
+    ((260, 280), Verdict.slipped(0, :early)),
+    ((-450, 225), Verdict.extra(0)),
+  )
+  expect session.play([stray] + turned) == verdict
+  expect session.play([(-450, 224)] + turned) == :clean
+}
+
 test "a key that is never let go spoils its own pass, and not the next" {
   var session = turned_session()
   for (from, to) in backward[..2] {
