@@ -58,6 +58,19 @@ test "two wrong tries turn the birds back, and give nothing away" {
   expect heading(tab) == "The birds turn round"
 }
 
+test "listening costs nothing until the birds turn, but then a try that is sat out is a miss" {
+  tab = begin_first_line()
+  for rhythm in ["O-xx", "....", "O-xx", "....", "...."] { play(tab, rhythm) }
+
+  expect heading(tab) == "Play along" and tab.name_of(css(".lamps")) == "2 of 3 lamps lit"
+  play(tab, "O-xx")
+  play(tab, "....")
+  expect heading(tab) == "Once more, backward"
+  play(tab, "....")
+  expect heading(tab) == "The birds turn back" and tab.count(css("nav .passed")) == 0
+  expect cues(sound => sound is :knock | :flute(_) | :harp(_)).is_empty()
+}
+
 test "Escape pauses in the middle of a hold, and the whole warning is given again" {
   tab = begin_first_line()
   learn(tab, "O-xx")

@@ -29,6 +29,26 @@ pub fn Standing.after(self, kind: Kind, is_clean: Bool) -> Standing? {
   claim (result?.phase == :chorus) == (@phase == :duet and is_clean)
   claim (result is none) == (@phase is :melody | :chorus)
 
+  // Playing along, a pass that isn't clean costs nothing. A clean one lights a lamp, and the third
+  // lamp turns the birds.
+  claim if @phase == :along and not is_clean { result == self }
+  claim if @phase == :along and is_clean {
+    result is some(next)
+      and next.lamps == min(@lamps + 1, 3)
+      and next.misses == 0
+      and next.phase.has_turned == (next.lamps == 3)
+  }
+
+  // Once they have turned, the second miss turns them back, with one lamp left to light.
+  claim if @phase is :backward | :duet and not is_clean {
+    result is some(next)
+      and if @misses < 1 {
+        next.phase == @phase and next.misses == @misses + 1
+      } else {
+        next.phase == :along and next.lamps == 2
+      }
+  }
+
   match @phase {
     :along if not is_clean => self
     :along if @lamps + 1 < lamps_to_light => Standing { lamps: @lamps + 1 }

@@ -114,6 +114,9 @@ pub fn Session.conclude(edit self, earliest: Int) -> Bool {
 
   claim if result { @released.is_empty() and @held_since is none }
 
+  // Only a clean pass counts as one, so a try that is sat out is a miss.
+  claim (old @standing).after(old @kind, is_clean) == if result { some(@standing) } else { none }
+
   // The birds sing a line turned just after the player has played it backward without a slip.
   claim if result {
     (@round.phase == :answer) == (was.phase == :backward and is_clean)
