@@ -79,6 +79,19 @@ pub fn Round.followed_by(self, phase: Phase, earliest: Int) -> Round {
   Round { ..self, previous: @phase, phase, start: @beat_from(max(@end(), earliest)) }
 }
 
+// What has to be played backward is the mirror image of what was played along with the birds.
+pub proof fn backward_targets_mirror_the_forward_ones(along: Round, backward: Round) {
+  require along.phase == :along and backward.phase is :backward | :answer
+  require along.row == backward.row and along.pace == backward.pace
+
+  spec length = beats_in(along.row) * along.pace.beat
+  claim along.targets().size == along.row.size and backward.targets().size == along.row.size
+  claim every i, target in backward.targets() {
+    was = along.targets()[along.row.size - 1 - i]
+    target.from == length - was.to and target.to == length - was.from
+  }
+}
+
 // Someone who plays just what the birds would sing is never told that they slipped.
 pub proof fn exact_playing_is_clean(round: Round) {
   claim verdict_on(round.targets(), round.targets(), round.pace) == :clean

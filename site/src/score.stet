@@ -1,5 +1,5 @@
 // Everything that is heard in a round.
-import ./birds { beats_in }
+import ./birds { Row, beats_in }
 import ./cue { Cue, Pan, Sound, pan_of }
 import ./duet
 import ./judge { Span }
@@ -43,6 +43,14 @@ pub fn cues_for(round: Round) -> List<Cue> {
     }
   }
 
+  // The birds' answer is just the notes that had to be played backward.
+  claim if round.phase == :answer {
+    ends_by_singing(result[..round.row.size], round.targets(), round.line_start())
+  }
+
+  // A duet has the whole of the player's echo.
+  claim if round.phase == :duet { result.ends_with(duet.echo(round)) }
+
   match round.phase {
     :along => lead_in(round) + backing(round) + singing(round)
     :backward => lead_in(round) + backing(round)
@@ -51,6 +59,13 @@ pub fn cues_for(round: Round) -> List<Cue> {
     :duet => lead_in(round) + backing(round) + duet.echo(round)
     :chorus => singing(round) + hidden_melody(round.for_lower_row())
   }
+}
+
+// A backward try gives away nothing but the line's length: any two rows of one length sound alike.
+pub proof fn a_backward_try_gives_no_hint(round: Round, other_row: Row) {
+  require round.phase == :backward and beats_in(other_row) == beats_in(round.row)
+
+  claim cues_for(round) == cues_for(Round { ..round, row: other_row })
 }
 
 spec fn is_ahead_by(cue: Cue, beats: Int, round: Round) -> Bool {

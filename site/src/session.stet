@@ -133,6 +133,14 @@ pub fn Session.conclude(edit self, earliest: Int) -> Bool {
 
   claim if result { @round.start >= earliest }
 
+  // The next round is on the same line, and keeps this one's pulse.
+  claim if result {
+    @round.row == was.row
+      and @round.pace == was.pace
+      and @round.start >= was.end()
+      and (@round.start - was.start) % was.pace.beat == 0
+  }
+
   // A duet is with the pass that made the row turn, however many tries it takes.
   claim if result and @round.phase == :duet {
     @round.recording
