@@ -7,8 +7,14 @@ import ./legend { Legend }
 import ./narrator { Narrator, WebNarrator }
 import ./options_dialog { OptionsDialog }
 import ./speaker { Speaker, WebSpeaker }
+import ./tuner
 
 with Speaker = WebSpeaker {}, Narrator = WebNarrator {}
+
+// No handler can go around the settings for the sound delay and for one speaker. Only the tuner,
+// which measures that delay with claps in the middle, uses the speaker directly.
+claim never uses Speaker.heard_at except [game.heard_at, tuner.time_since]
+claim never uses Speaker.play except [game.sound, tuner.play_claps]
 
 view Page() {
   <main class="dark" on.keydown={on_key_down(event)} on.keyup={on_key_up(event)}>

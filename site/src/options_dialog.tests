@@ -1,8 +1,8 @@
 import test_tabs { BrowserTab, css }
 import ./narrator { Narrator }
 import ./player {
-  FakeNarrator, FakeSpeaker, begin_first_line, being_said, cues, detail, heading, learn, open_game,
-  play,
+  FakeNarrator, FakeSpeaker, begin_first_line, being_said, cues, detail, heading, learn,
+  next_line_start, open_game, play, wait_to_hear,
 }
 import ./speaker { Speaker }
 
@@ -63,4 +63,75 @@ test "a sound delay makes late playing right, and is kept" {
   tab.reload()
   tab.click("Open settings")
   expect tab.is_visible("Sound delay: 250 ms")
+}
+
+fn begin_with_delay(title: Str, delay: Int) -> BrowserTab {
+  tab = open_game()
+  tab.click("Open settings")
+  tab.type("Sound delay", "{delay}")
+  tab.click("Done")
+  tab.click(title)
+  tab.press("space")
+  tab
+}
+
+fn hold_each(tab: BrowserTab, start: Int, presses: [(Int, Int)]) {
+  for (from, to) in presses {
+    wait_to_hear(start + from)
+    tab.key_down("space")
+    wait_to_hear(start + to)
+    tab.key_up("space")
+  }
+}
+
+test "the sound delay moves a release as far as it moves a press" {
+  delay = each(-100, 500)
+  tab = begin_with_delay("Line 1", delay)
+
+  // The owl has to be held until 450, and the last chick let go before 2025.
+  for (owl_ends, chick_ends, remark) in [
+    (440, 1400, "Hold the first note, the owl’s, for longer."),
+    (460, 2010, "Clean. 2 more, and the birds will turn."),
+    (460, 2040, "Let go of the third note, the quail chick’s, sooner."),
+  ] {
+    start = next_line_start() + delay
+    hold_each(tab, start, [(0, owl_ends), (900, 980), (1350, chick_ends)])
+    wait_to_hear(start + 2250)
+    expect detail(tab) == remark
+  }
+}
+
+test "a pass is judged half a beat after its end has been heard, whatever the sound delay" {
+  delay = each(-100, 0, 500)
+  tab = begin_with_delay("Line 1", delay)
+  tab.set_frame_rate(50)
+  start = next_line_start() + delay
+  hold_each(tab, start, [(0, 700), (900, 980), (1350, 1430)])
+  wait_to_hear(start + 2020)
+  expect cues(sound => sound is :bell(_) | :knock).is_empty()
+  wait_to_hear(start + 2060)
+  expect cues(sound => sound is :bell(_) | :knock).map(cue => cue.sound) == [:bell(1)]
+}
+
+test "a tap late in a closing rest is noticed, whatever the sound delay" {
+  // The guide takes a tap in the rest's last third as meant for the beat after the line.
+  (tap, remark) =
+    each((4300, "Leave a rest after the vulture’s rasp."), (4480, "That was a press too many."))
+  delay = each(0, 500)
+  tab = begin_with_delay("Line 6", delay)
+  start = next_line_start() + delay
+  hold_each(tab, start, [(0, 700), (900, 980), (1350, 1430), (1800, 2500), (2700, 2780)])
+  hold_each(tab, start, [(3150, 3230), (3600, 3680), (tap, tap + 80)])
+  wait_to_hear(start + 4950)
+  expect detail(tab) == remark
+}
+
+test "the longest sound delay costs none of the warning, and keeps the pulse" {
+  tab = begin_with_delay("Line 1", 500)
+  for _ in 0..3 { play(tab, "O-xx", late: 500) }
+
+  warning = cues(sound => sound is :step(_) | :stamp(_))
+  expect warning.size == 12 and warning.all(cue => cue.at > Speaker.now())
+  first = cues(sound => sound is :clap(_))[0]
+  expect cues(_ => true).all(cue => (cue.at - first.at) % 450 == 0)
 }

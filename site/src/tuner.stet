@@ -11,7 +11,7 @@ pub view Tuner() {
 
   fn tap(time_stamp: F64) {
     if @first_clap is some(start) {
-      @taps.push(Speaker.heard_at(time_stamp) - start)
+      @taps.push(time_since(start, time_stamp))
     } else if Speaker.wake() {
       @first_clap = play_claps()
       @taps = []
@@ -41,6 +41,9 @@ pub view Tuner() {
     <small role="status">{@outcome}</small>
   </div>
 }
+
+// This leaves out the delay that is set now, which is about to be replaced.
+fn time_since(start: Int, time_stamp: F64) -> Int { Speaker.heard_at(time_stamp) - start }
 
 // Returns the time of the first.
 fn play_claps() -> Int {
