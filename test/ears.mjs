@@ -5,7 +5,7 @@
 import assert from "node:assert/strict";
 import { after, test } from "node:test";
 import { startChromium } from "./chromium.mjs";
-import { Recording } from "./recording.mjs";
+import { Recording, left, range, right } from "./recording.mjs";
 import { setUpStudio } from "./studio.mjs";
 
 const beat = 450;
@@ -75,3 +75,84 @@ for (const [device, setUp, by] of [
     }
   });
 }
+
+function assertNear(actual, expected, tolerance) {
+  const isNear =
+    actual.length === expected.length &&
+    actual.every((value, i) => Math.abs(value - expected[i]) <= tolerance);
+  assert.ok(isNear, `[${actual}] should be within ${tolerance} of [${expected}]`);
+}
+
+// Plays three passes of a line that is `beats` long, and returns when the birds will start to walk.
+async function learn(game, start, presses, beats) {
+  const round = (4 + beats + 2) * beat;
+  for (const pass of [0, 1, 2]) await game.play(start + pass * round, presses);
+  return start + 3 * round - 4 * beat;
+}
+
+// The loudest note just after each of these beats, in semitones from do.
+function tune(heard, start, beats) {
+  return beats.map((i) => heard.note(start + i * beat + 60, start + i * beat + 140));
+}
+
+// Where each note is heard, given its beat and its semitones.
+function sides(heard, start, notes) {
+  return notes.map(([i, note]) => {
+    const balance = heard.balance(note, start + i * beat + 40, start + i * beat + 120);
+    return Math.abs(balance) < 0.07 ? "middle" : balance < 0 ? "left" : "right";
+  });
+}
+
+const owlChickChick = [[0, 0], [2, 21], [3, 19]];
+const chickChickOwl = [[0, 19], [1, 21], [2, 0]];
+
+test("a line crosses from left to right, comes back turned, and yields its melody", async (t) => {
+  const game = await openGame(t);
+  const start = await game.begin("Line 1");
+  const backward = (await learn(game, start + 10 * beat, firstLine, 4)) + 12 * beat;
+  await game.play(backward, [[0, 80], [450, 530], [900, 1600]]);
+  const [answer, melody] = [backward + 6 * beat, backward + 12 * beat];
+  const heard = await game.listen(0, melody + 6 * beat);
+  assert.deepEqual(tune(heard, start, [0, 2, 3]), [0, 21, 19]);
+  assert.deepEqual(sides(heard, start, owlChickChick), ["left", "right", "right"]);
+  assert.deepEqual(sides(heard, answer, chickChickOwl), ["right", "right", "left"]);
+  assert.deepEqual(tune(heard, melody, [0, 1, 2]), [7, 9, 12]);
+  assert.ok(heard.peak() < 1, "The sound clips");
+});
+
+test("on one speaker the birds are heard in the middle", async (t) => {
+  const game = await openGame(t, { stored: { options: { has_one_speaker: true } } });
+  const start = await game.begin("Line 1");
+  const heard = await game.listen(start, start + 4 * beat);
+  assert.deepEqual(sides(heard, start, owlChickChick), ["middle", "middle", "middle"]);
+});
+
+test("either ear alone hears the whole warning in tempo, and tells stamps from claps", async (t) => {
+  const game = await openGame(t);
+  const start = await game.begin("Line 1");
+  const walk = await learn(game, start, firstLine, 4);
+  const heard = await game.listen(0, walk + 12 * beat);
+  const warning = range(walk, walk + 12 * beat, beat);
+  for (const ear of [left, right]) {
+    assertNear(heard.strikes(walk - 100, walk + 11.5 * beat, ear), warning, 6);
+    const notesAt = (times) => times.map((time) => heard.note(time, time + 30, ear));
+    const claps = notesAt(range(start - 4 * beat, start, beat));
+    const [steps, stamps] = [notesAt(warning.slice(0, 8)), notesAt(warning.slice(8))];
+    assert.ok(steps.slice(1).every((note, i) => note > steps[i]), `The steps are ${steps}`);
+    assert.ok(Math.min(...claps) - Math.max(...stamps) > 12, `${claps} is too like ${stamps}`);
+  }
+});
+
+test("a duet's echo is heard where each press falls when the line is run backward", async (t) => {
+  const game = await openGame(t, { latency: 240, stored: { progress: { passed: ["line-5"] } } });
+  const presses = [[100, 700], [860, 1600], [1800, 2000], [2650, 2800], [3250, 3400]];
+  const duet = (await learn(game, await game.begin("Duet on line 5"), presses, 8)) + 12 * beat;
+  const end = duet + 8 * beat;
+  const heard = await game.listen(duet - beat, end + 2 * beat);
+  for (const [i, note] of [0, 4, 7, 9, 12].entries()) {
+    // The pipe falls to half in 50 ms, so its echo reaches half that much before its time.
+    const [from, to] = presses[i];
+    assertNear(heard.spanOf(note, duet, end + beat), [end - to - 50, end - from], 15);
+    assert.ok(heard.level(end - to, end - from) > 0.03, "The echo is too faint");
+  }
+});

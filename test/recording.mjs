@@ -2,6 +2,11 @@
 export const left = 0;
 export const right = 1;
 
+export const range = (from, to, step = 1) =>
+  Array.from({ length: Math.ceil((to - from) / step) }, (_, i) => from + i * step);
+
+// Do is the G above middle C.
+const hertzOf = (semitones) => 392 * 2 ** (semitones / 12);
 const decode = (text) => new Float32Array(new Uint8Array(Buffer.from(text, "base64")).buffer);
 
 export class Recording {
@@ -24,6 +29,60 @@ export class Recording {
   level(from, to, ear) {
     const samples = this.samples(from, to, ear);
     return Math.sqrt(samples.reduce((sum, sample) => sum + sample ** 2, 0) / samples.length);
+  }
+
+  // From -1, for a note that is all in the left ear, to 1.
+  balance(note, from, to) {
+    const hertz = hertzOf(note);
+    const [onLeft, onRight] = [left, right].map((ear) => this.strength(hertz, from, to, ear));
+    return (onRight - onLeft) / (onRight + onLeft);
+  }
+
+  peak() {
+    const peakOf = (ear) => ear.reduce((most, sample) => Math.max(most, Math.abs(sample)), 0);
+    return Math.max(...this.ears.map(peakOf));
+  }
+
+  // The amplitude of one frequency, by a Fourier sum under a Hann window.
+  strength(hertz, from, to, ear) {
+    const samples = this.samples(from, to, ear);
+    let [real, imaginary] = [0, 0];
+    samples.forEach((sample, i) => {
+      const weighted = sample * Math.sin((Math.PI * i) / samples.length) ** 2;
+      const angle = (2 * Math.PI * hertz * i) / this.sampleRate;
+      real += weighted * Math.cos(angle);
+      imaginary += weighted * Math.sin(angle);
+    });
+    return (4 * Math.hypot(real, imaginary)) / samples.length;
+  }
+
+  // The strongest note within two octaves of do, in semitones from it.
+  note(from, to, ear) {
+    const strengths = range(-24, 25).map((note) => this.strength(hertzOf(note), from, to, ear));
+    return strengths.indexOf(Math.max(...strengths)) - 24;
+  }
+
+  // The times at which a sound strikes: the level is high, and twice what it has just been.
+  strikes(from, to, ear) {
+    const times = [];
+    for (let time = from; time < to; time += 2) {
+      const level = this.level(time - 5, time + 5, ear);
+      if (level > 0.02 && level > 2 * this.level(time - 45, time - 5, ear)) {
+        times.push(time);
+        time += 100;
+      }
+    }
+
+    return times;
+  }
+
+  // The first and last times at which a note has at least half of its greatest strength.
+  spanOf(note, from, to) {
+    const times = range(from, to, 5);
+    const strengths = times.map((time) => this.strength(hertzOf(note), time - 20, time + 20));
+    const half = Math.max(...strengths) / 2;
+    const loud = times.filter((_, i) => strengths[i] >= half);
+    return [loud[0], loud.at(-1)];
   }
 
   firstSound() {
