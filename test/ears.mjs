@@ -156,3 +156,68 @@ test("a duet's echo is heard where each press falls when the line is run backwar
     assert.ok(heard.level(end - to, end - from) > 0.03, "The echo is too faint");
   }
 });
+
+// Half a second is left for the room's echo to die away.
+async function assertFallsSilent(game) {
+  const now = await game.now();
+  const peak = (await game.listen(now + 500, now + 3000)).peak();
+  assert.ok(peak < 0.002, `A sound of ${peak} went on`);
+}
+
+async function assertBirdsSing(game, start) {
+  const heard = await game.listen(start, start + 4 * beat);
+  assert.deepEqual(tune(heard, start, [0, 2, 3]), [0, 21, 19]);
+  assert.ok(heard.level(start, start + beat) > 0.05, "The owl is too faint");
+}
+
+test("each pause silences what was still to come, and carrying on brings sound back", async (t) => {
+  const game = await openGame(t);
+  let start = await game.begin("Line 1");
+  for (const pauseAt of [-2 * beat, beat]) {
+    await game.waitToHear(start + pauseAt);
+    await game.click("Pause");
+    await assertFallsSilent(game);
+    start = await game.countIn();
+  }
+
+  await assertBirdsSing(game, start);
+});
+
+test("losing the focus pauses the game and stops the pipe, though the page still shows", async (t) => {
+  const game = await openGame(t);
+  let start = await game.begin("Line 1");
+  for (const leaveAt of [200, 1000]) {
+    // The key is let go in the other window, so the page never hears of that.
+    await game.input("keydown", start);
+    await game.waitToHear(start + leaveAt);
+    await game.loseFocus();
+    assert.equal(await game.heading(), "Paused");
+    await assertFallsSilent(game);
+    start = await game.countIn();
+  }
+
+  await assertBirdsSing(game, start);
+});
+
+test("the pipe sounds at once, and for as long as the key is down", async (t) => {
+  const game = await openGame(t);
+  const count = (await game.begin("Line 1")) - 2 * beat;
+  await game.play(count, [[0, 500]]);
+  const heard = await game.listen(count - 200, count + 900);
+
+  // It falls to half in 50 ms, and the page may get the key a frame late.
+  assertNear(heard.spanOf(12, count - 100, count + 850), [count, count + 550], 25);
+});
+
+test("the browser's voice gets the guide's words, and stops when the lesson begins", async (t) => {
+  const game = await openGame(t);
+  for (const line of ["Line 1", "Line 2"]) {
+    await game.click(line);
+    const [{ text, volume, lang }, ...others] = await game.beingSaid();
+    assert.ok(text.startsWith(line) && text.endsWith("Press the key to begin."), text);
+    assert.deepEqual([volume >= 0.5, lang, others], [true, "en", []]);
+  }
+
+  await game.countIn();
+  assert.deepEqual(await game.beingSaid(), []);
+});
