@@ -35,6 +35,8 @@ pub fn Progress.first_to_play(self) -> Lesson {
 
 // The open lesson nearest to `from`, where `step` is 1 or -1. The list wraps round at its ends.
 pub fn Progress.beside(self, from: Lesson, step: Int) -> Lesson {
+  claim @is_open(result)
+
   place = lessons.find_where(lesson => lesson.id == from.id) else panic("every lesson is listed")
   next = lessons[(place + step).floor_mod(lessons.size)]
   if @is_open(next) { next } else { @beside(next, step) }

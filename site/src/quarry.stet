@@ -13,6 +13,9 @@ table call_of(bird: Bird) -> Str {
 }
 
 pub fn fresh_line(seed: Int) -> Line {
+  claim notes(result.row, :left).map(note => note.start)
+    != notes(result.row, :right).map(note => note.start)
+
   var rng = random.new(seed)
   loop {
     row = random_row(edit rng)

@@ -166,6 +166,7 @@ pub fn Session.conclude(edit self, earliest: Int) -> Bool {
 // Begins the round again after a pause, with its whole walk and count.
 pub fn Session.start_round_again(edit self, start: Int) {
   claim @round == Round { ..old @round, start }
+  claim @standing == old @standing and @released.is_empty() and @held_since is none
 
   @round.start = start
   @released = []
