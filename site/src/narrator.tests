@@ -1,7 +1,7 @@
 import test_tabs { role, wait }
 import ./player {
-  FakeNarrator, FakeSpeaker, begin_first_line, being_said, learn, next_line_start, open_game, play,
-  wait_to_hear,
+  FakeNarrator, FakeSpeaker, begin_first_line, being_said, learn, next_line_start, open_game,
+  open_game_after, play, wait_to_hear,
 }
 import ./speaker { Speaker }
 
@@ -30,4 +30,26 @@ test "a slip is named each time, and never over the line" {
     wait_to_hear(next_line_start() - 700)
     expect being_said() == ""
   }
+}
+
+test "each turn is told aloud, with the way to play, and a try that is sat out gets a nudge" {
+  (title, rhythm, on_turning) = each(
+    ("Line 3", "xx.xO-", "Backward."),
+    ("Duet on line 5", "O-O-x.xx", "One row turns. You play forward."),
+  )
+  tab = open_game_after(["line-5"])
+  tab.click(title)
+  tab.press("space")
+  learn(tab, rhythm)
+  expect being_said() == on_turning
+  play(tab, ".".repeat(rhythm.size))
+  expect being_said() == "Your turn."
+  play(tab, ".".repeat(rhythm.size))
+  expect being_said() == "They turn back. Play along."
+}
+
+test "a pause is told aloud, with the way to carry on" {
+  begin_first_line().press("escape")
+  expect being_said().starts_with("Paused.")
+  expect being_said().ends_with("Press the key to carry on.")
 }

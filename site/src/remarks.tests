@@ -4,12 +4,14 @@ import ./round { Round }
 import ./wall { lines }
 
 // The third line is a chick, a vulture, a chick and an owl, and a beat is 450 ms.
-fn shown_after(phase: Phase, played: [(Int, Int)]) -> Text? {
+fn remark_after(phase: Phase, played: [(Int, Int)]) -> Remark? {
   round = Round { row: lines[2].row, pace: :steady, previous: phase, phase, start: 0 }
   presses = played.map(((from, to)) => Span { from, to })
   verdict = verdict_on(presses, round.targets(), :steady)
-  remark_on(Pass { round, presses, verdict }, 1)?.shown
+  remark_on(Pass { round, presses, verdict }, 1)
 }
+
+fn shown_after(phase: Phase, played: [(Int, Int)]) -> Text? { remark_after(phase, played)?.shown }
 
 test "a slip names its note in the order of playing" {
   expect shown_after(:along, [(0, 80), (650, 700)])
@@ -34,4 +36,15 @@ test "a clean pass says how many are left, and listening gets no remark" {
   expect shown_after(:along, [(0, 80), (450, 500), (1350, 1400), (1800, 2500)])
     == "Clean. 2 more, and the birds will turn."
   expect shown_after(:along, []) is none
+}
+
+test "each kind of slip has its own spoken words" {
+  expect remark_after(:along, [(-200, -100)])?.spoken == "Early."
+  expect remark_after(:along, [(200, 280)])?.spoken == "Late."
+  expect remark_after(:along, [(0, 80)])?.spoken == "Missed one."
+  expect remark_after(:along, [(0, 700)])?.spoken == "Too long."
+  expect remark_after(:along, [(0, 80), (100, 140)])?.spoken == "Too many."
+  expect remark_after(:along, [(0, 80), (450, 500), (900, 950)])?.spoken == "Mind the rest."
+  expect remark_after(:backward, [(0, 80)])?.spoken == "Hold the owl."
+  expect remark_after(:backward, [(0, 700), (900, 950), (1350, 1400)])?.spoken == "Rest, then rasp."
 }
