@@ -27,6 +27,26 @@ test "the pulse under a turned line is even" {
   expect pulse.map(cue => cue.at) == [1800, 2250, 2700, 3150, 3600, 4050]
 }
 
+test "the same pulse lets rests be counted when playing along, and in a duet" {
+  phase = each(Phase.along, Phase.duet)
+  expect heard(phase, phase, sound => sound == :pulse).map(cue => cue.at)
+    == [1800, 2250, 2700, 3150, 3600, 4050]
+}
+
+test "the birds walk off the way that they faced, and the count comes from the end to start at" {
+  turning =
+    heard(:along, :backward, sound => sound is :step(_) | :stamp(_)).map(cue => Int(cue.pan))
+  back = heard(:backward, :along, sound => sound is :step(_) | :clap(_)).map(cue => Int(cue.pan))
+  expect turning == [15, -15, -45, -70, -70, -40, 0, 40, 50, 50, 50, 50]
+  expect back == turning.map(pan => -pan)
+}
+
+test "a duet's echo crosses from right to left" {
+  along = Round { row: lines[2].row, pace: :steady, previous: :along, phase: :along, start: 0 }
+  echo = duet.echo(Round { ..along, phase: :duet, recording: along.targets() })
+  expect echo.sorted_by(cue => cue.at).map(cue => cue.pan) == [46, 11, -35, -58]
+}
+
 test "the hidden melody is the line's own notes backward, with its rest" {
   tune = heard(:answer, :melody, sound => sound is :flute(_))
   expect tune.map(cue => cue.sound) == [:flute(:mi), :flute(:re), :flute(:low_la), :flute(:do)]
