@@ -135,7 +135,7 @@ test("either ear alone hears the whole warning in tempo, and tells stamps from c
   const warning = range(walk, walk + 12 * beat, beat);
   for (const ear of [left, right]) {
     assertNear(heard.strikes(walk - 100, walk + 11.5 * beat, ear), warning, 6);
-    const notesAt = (times) => times.map((time) => heard.note(time, time + 30, ear));
+    const notesAt = (times) => times.map((time) => heard.note(time, time + 30, { ear }));
     const claps = notesAt(range(start - 4 * beat, start, beat));
     const [steps, stamps] = [notesAt(warning.slice(0, 8)), notesAt(warning.slice(8))];
     assert.ok(steps.slice(1).every((note, i) => note > steps[i]), `The steps are ${steps}`);
@@ -155,6 +155,11 @@ test("a duet's echo is heard where each press falls when the line is run backwar
     assertNear(heard.spanOf(note, duet, end + beat), [end - to - 50, end - from], 15);
     assert.ok(heard.level(end - to, end - from) > 0.03, "The echo is too faint");
   }
+
+  // Its waver is what tells it from the player's own pipe on one speaker.
+  const among = range(-0.5, 0.5, 0.02);
+  const bends = range(end - 650, end - 200, 20).map((at) => heard.note(at, at + 40, { among }));
+  assert.ok(Math.max(...bends) - Math.min(...bends) > 0.2, "The echo doesn't waver");
 });
 
 // Half a second is left for the room's echo to die away.
@@ -183,7 +188,7 @@ test("each pause silences what was still to come, and carrying on brings sound b
   await assertBirdsSing(game, start);
 });
 
-test("losing the focus pauses the game and stops the pipe, though the page still shows", async (t) => {
+test("a window that loses the focus but stays visible pauses, and stops the pipe", async (t) => {
   const game = await openGame(t);
   let start = await game.begin("Line 1");
   for (const leaveAt of [200, 1000]) {
@@ -202,11 +207,23 @@ test("losing the focus pauses the game and stops the pipe, though the page still
 test("the pipe sounds at once, and for as long as the key is down", async (t) => {
   const game = await openGame(t);
   const count = (await game.begin("Line 1")) - 2 * beat;
-  await game.play(count, [[0, 500]]);
-  const heard = await game.listen(count - 200, count + 900);
+  await game.play(count, [[0, 1500]]);
+  const heard = await game.listen(count - 200, count + 1900);
 
   // It falls to half in 50 ms, and the page may get the key a frame late.
-  assertNear(heard.spanOf(12, count - 100, count + 850), [count, count + 550], 25);
+  assertNear(heard.spanOf(12, count - 100, count + 1850), [count, count + 1550], 25);
+});
+
+// A bell, or the warning after a page has been held up, gets the same notice as this bird.
+test("the soonest cue is still far enough ahead of the sound that has been made", async (t) => {
+  const latency = 240;
+  const game = await openGame(t, { latency });
+  await game.click("Line 1");
+  await game.wait(1000);
+  const made = (await game.now()) + latency;
+  await game.click("Hear the quail chick");
+  const notice = (await game.listen(made, made + 500)).firstSound() - made;
+  assert.ok(50 <= notice && notice <= 150, `It had ${notice} ms of notice`);
 });
 
 test("the browser's voice gets the guide's words, and stops when the lesson begins", async (t) => {

@@ -56,10 +56,10 @@ export class Recording {
     return (4 * Math.hypot(real, imaginary)) / samples.length;
   }
 
-  // The strongest note within two octaves of do, in semitones from it.
-  note(from, to, ear) {
-    const strengths = range(-24, 25).map((note) => this.strength(hertzOf(note), from, to, ear));
-    return strengths.indexOf(Math.max(...strengths)) - 24;
+  // The strongest of the notes `among`, which are in semitones from do.
+  note(from, to, { ear, among = range(-24, 25) } = {}) {
+    const strengths = among.map((note) => this.strength(hertzOf(note), from, to, ear));
+    return among[strengths.indexOf(Math.max(...strengths))];
   }
 
   // The times at which a sound strikes: the level is high, and twice what it has just been.
