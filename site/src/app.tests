@@ -1,7 +1,7 @@
 import test_tabs { css, open_tab, wait }
 import ./player {
   FakeNarrator, FakeSpeaker, begin_first_line, cues, detail, heading, latency, learn,
-  next_line_start, open_game, play, wait_to_hear,
+  next_line_start, open_game, open_game_after, play, wait_to_hear,
 }
 
 with test_tabs, Speaker = FakeSpeaker {}, Narrator = FakeNarrator {}
@@ -168,4 +168,18 @@ test "a touch that is interrupted lets go of the key" {
   expect tab.count(css("#key.down")) == 1
   tab.cancel_touch()
   expect tab.count(css("#key.down")) == 0
+}
+
+test "a key that has been down since before the verdict can't be held over an opening rest" {
+  tab = open_game_after([])
+  tab.click("Line 6")
+  tab.press("space")
+  learn(tab, "O-xxO-xxx.")
+  wait_to_hear(next_line_start() + 4500)
+  tab.key_down("space")
+  wait(1s)
+  wait_to_hear(next_line_start() + 400)
+  tab.key_up("space")
+  play(tab, ".xxxO-xxO-")
+  expect heading(tab) == "The birds turn back"
 }
