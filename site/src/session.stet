@@ -112,7 +112,10 @@ pub fn Session.conclude(edit self, earliest: Int) -> Bool {
       and pass.verdict == verdict_on(pass.presses, was.targets(), was.pace)
   }
 
-  claim if result { @released.is_empty() and @held_since is none }
+  claim if result { @released.is_empty() }
+
+  // A verdict doesn't lift the key, so a press that lasts into the next line is judged there too.
+  claim @held_since == old @held_since
 
   // Only a clean pass counts as one, so a try that is sat out is a miss.
   claim (old @standing).after(old @kind, is_clean) == if result { some(@standing) } else { none }
