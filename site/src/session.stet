@@ -161,6 +161,7 @@ pub fn Session.conclude(edit self, earliest: Int) -> Bool {
     round,
     standing: next,
     last_pass: Pass { round: @round, presses, verdict },
+    held_since: @held_since,
   }
 
   true

@@ -67,7 +67,7 @@ test "an opening rest can't be tapped in, or held through from the count" {
   expect session.play([(-450, 224)] + turned) == :clean
 }
 
-test "a key that is never let go spoils its own pass, and not the next" {
+test "a key that is held past a verdict spoils that pass, and the next if it lasts into its line" {
   var session = turned_session()
   for (from, to) in backward[..2] {
     session.press(session.round.line_start() + from)
@@ -76,7 +76,9 @@ test "a key that is never let go spoils its own pass, and not the next" {
 
   session.press(session.round.line_start() + 900)
   expect session.play([]) == :slipped(2, :held_on)
-  expect session.play(backward) == :clean
+  (let_go, verdict) = each((-2000, Verdict.clean), (224, Verdict.clean), (225, Verdict.extra(0)))
+  session.release(session.round.line_start() + let_go)
+  expect session.play(backward) == verdict
 }
 
 test "starting a round again forgets its presses, and repeats its walk" {
