@@ -183,3 +183,20 @@ test "a key that has been down since before the verdict can't be held over an op
   play(tab, ".xxxO-xxO-")
   expect heading(tab) == "The birds turn back"
 }
+
+test "a tap counts though the other thumb is still lifting from the owl" {
+  tab = begin_first_line()
+  start = next_line_start()
+  wait_to_hear(start)
+  tab.finger_down(css(".prompt"), 20.0, 20.0, finger: 1)
+  wait_to_hear(start + 900)
+  tab.finger_down(css(".prompt"), 220.0, 20.0, finger: 2)
+  wait(30ms)
+  tab.finger_up(finger: 1)
+  wait(50ms)
+  tab.finger_up(finger: 2)
+  wait_to_hear(start + 1350)
+  tab.tap(css(".prompt"))
+  wait(1s)
+  expect detail(tab) == "Clean. 2 more, and the birds will turn."
+}
