@@ -1,0 +1,61 @@
+import test_tabs { BrowserTab, css }
+import ./narrator { Narrator }
+import ./player {
+  FakeNarrator, FakeSpeaker, begin_first_line, detail, next_line_start, wait_to_hear,
+}
+import ./speaker { Speaker }
+
+with test_tabs, Speaker = FakeSpeaker {}, Narrator = FakeNarrator {}
+
+const clean = "Clean. 2 more, and the birds will turn."
+
+type Way = space | enter | mouse
+
+fn move(tab: BrowserTab, way: Way, is_down: Bool) {
+  match (way, is_down) {
+    (:mouse, true) => tab.pointer_down()
+    (:mouse, false) => tab.pointer_up()
+    (_, true) => tab.key_down(way.name)
+    (_, false) => tab.key_up(way.name)
+  }
+}
+
+// What the guide says about one pass through the first line. The presses may overlap.
+fn remark_after(presses: [(Way, Int, Int)]) -> Text {
+  tab = begin_first_line()
+  tab.hover(css("#key"))
+  start = next_line_start()
+  earlier_stops = Speaker.stop_pipe.calls.size
+  moves = presses.flat_map(((way, from, to)) => [(from, way, true), (to, way, false)])
+  for (time, way, is_down) in moves.sorted_by(it => it.0) {
+    wait_to_hear(start + time)
+    move(tab, way, is_down)
+  }
+
+  wait_to_hear(start + 2250)
+  expect Speaker.start_pipe.calls.size == Speaker.stop_pipe.calls.size - earlier_stops
+  detail(tab)
+}
+
+test "any two fingers can share the key, and neither loses or ends the other's note" {
+  set_time_limit(120s)
+  first = each(0..3)
+  (a, b) = (Way.all[first], Way.all[(first + each(1, 2)) % 3])
+  (presses, remark) = each(
+    // They take turns, and each lands before the other has lifted.
+    ([(a, 0, 930), (b, 900, 1380), (a, 1350, 1430)].list(), clean),
+    // One lingers from the count, and lifts in the middle of the owl.
+    ([(b, -450, 200), (a, 0, 700), (a, 900, 980), (a, 1350, 1430)].list(), clean),
+    // One rests there throughout.
+    ([(b, -900, 2100), (a, 0, 700), (a, 900, 980), (a, 1350, 1430)].list(), clean),
+    // Both land on the owl, and either slips off.
+    ([(a, 0, 700), (b, 30, 200), (a, 900, 980), (a, 1350, 1430)].list(), clean),
+    ([(a, 0, 200), (b, 30, 700), (a, 900, 980), (a, 1350, 1430)].list(), clean),
+    // A tap in the middle of the owl is still a wrong note.
+    (
+      [(a, 0, 700), (b, 500, 560), (a, 900, 980), (a, 1350, 1430)].list(),
+      "That was a press too many.",
+    ),
+  )
+  expect remark_after(presses) == remark
+}
