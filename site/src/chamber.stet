@@ -11,7 +11,9 @@ pub view Chamber() {
 
   fn on_pointer_down(event: PointerEvent) {
     @was_pressed_in_play = game.is_playing
-    if game.is_playing and event.button == 0 { game.press_key(event.time_stamp) }
+    if game.is_playing and event.button == 0 {
+      game.press_key(:pointer(event.id), event.time_stamp)
+    }
   }
 
   // Between lessons it waits for the click, since a phone allows no sound until the finger lifts. A
@@ -27,8 +29,8 @@ pub view Chamber() {
     on.click={on_click(event)}
     on.pointerdown={on_pointer_down(event)}
     on.pointermove={}
-    on.pointerup={game.release_key(event.time_stamp)}
-    on.pointercancel={game.release_key(event.time_stamp)}
+    on.pointerup={game.release_key(:pointer(event.id), event.time_stamp)}
+    on.pointercancel={game.release_key(:pointer(event.id), event.time_stamp)}
     on.contextmenu={if game.is_playing { event.prevent_default() }}
   >
     if game.lesson.kind == :song and game.stage is :finished(_) {
@@ -57,6 +59,8 @@ view Key() {
     class.down={game.is_key_down}
     autofocus
     on.keydown={if is_the_key(event) { press(event) }}
+    // Letting go isn't a click, even if a pause or another finger has already ended the press.
+    on.keyup={if is_the_key(event) { event.prevent_default() }}
   >
     <strong>{game.prompt.key_does}</strong>
     <small>"Space bar, or press here"</small>
@@ -79,11 +83,11 @@ pub fn on_key_down(event: KeyEvent) {
 
 fn press(event: KeyEvent) {
   event.prevent_default()
-  if not event.repeat { game.press_key(event.time_stamp) }
+  if not event.repeat { game.press_key(:keyboard(event.key), event.time_stamp) }
 }
 
 pub fn on_key_up(event: KeyEvent) {
   if not is_the_key(event) or not game.is_key_down { return }
   event.prevent_default()
-  game.release_key(event.time_stamp)
+  game.release_key(:keyboard(event.key), event.time_stamp)
 }

@@ -59,3 +59,14 @@ test "any two fingers can share the key, and neither loses or ends the other's n
   )
   expect remark_after(presses) == remark
 }
+
+test "a key that is held through a pause, or from carrying on, is neither heard nor judged" {
+  tab = begin_first_line()
+  tab.key_down("space")
+  stops = Speaker.stop_pipe.calls.size
+  tab.press("escape")
+  expect Speaker.stop_pipe.calls.size == stops + 1
+  if each(true, false) { tab.click(css("#key")) } else { tab.key_down("enter") }
+  wait_to_hear(next_line_start() + 2250)
+  expect Speaker.start_pipe.calls.size == 1 and detail(tab).starts_with("Listen for as long")
+}

@@ -3,6 +3,7 @@
 import storage
 import ./birds { Bird }
 import ./cue { Cue }
+import ./grip { Finger, Grip }
 import ./guide { Stage, may_speak, prompt_for }
 import ./lessons { Lesson }
 import ./narrator { Narrator }
@@ -23,7 +24,9 @@ pub live progress = @saved_progress.value
 
 pub var stage = Stage.asleep
 pub var lesson = @progress.first_to_play()
-pub var is_key_down = false
+
+var grip = Grip()
+pub live is_key_down = @grip.is_down()
 
 // The moment of the music that was reaching the player's ears at the latest frame.
 var heard = 0
@@ -47,9 +50,10 @@ fn sound(cue: Cue) {
 }
 
 // The one key plays the line, and also does whatever comes next, so that no one has to look.
-pub fn press_key(time_stamp: F64) {
-  if @is_key_down { return }
-  @is_key_down = true
+pub fn press_key(finger: Finger, time_stamp: F64) {
+  was_down = @is_key_down
+  if not @grip.land(finger, time_stamp) { return }
+  if was_down { end_press(time_stamp) }
   if @stage is :playing(session) { blow(session, heard_at(time_stamp)) } else { go_on() }
 }
 
@@ -59,13 +63,12 @@ fn blow(take session: Session, time: Int) {
   @stage = :playing(session)
 }
 
-fn lift_key() {
-  if @is_key_down { Speaker.stop_pipe() }
-  @is_key_down = false
+pub fn release_key(finger: Finger, time_stamp: F64) {
+  if @grip.lift(finger) { end_press(time_stamp) }
 }
 
-pub fn release_key(time_stamp: F64) {
-  lift_key()
+fn end_press(time_stamp: F64) {
+  Speaker.stop_pipe()
   if not @is_playing { return }
   time = heard_at(time_stamp)
   if edit @stage is :playing(session) { session.release(time) }
@@ -117,7 +120,10 @@ fn resume(take session: Session) {
   play(session)
 }
 
+// This ends any press, since the pass will begin again without it.
 pub fn pause() {
+  if @is_key_down { Speaker.stop_pipe() }
+  @grip = Grip()
   :playing(session) = @stage else return
   Speaker.hush()
   @stage = :paused(session)
@@ -174,7 +180,6 @@ task pause_when_away {
   loop {
     await Window.wait_for(["blur", "visibilitychange"])
     pause()
-    lift_key()
   }
 }
 
