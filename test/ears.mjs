@@ -76,6 +76,16 @@ for (const [device, setUp, by] of [
   });
 }
 
+test("a tap counts though the page was held up until after the line's end", async (t) => {
+  const game = await openGame(t);
+  const start = await game.begin("Line 1");
+  await game.play(start, firstLine.slice(0, 2), { by: "pointer" });
+  await game.holdUpUntil(start + 2200);
+  await game.play(start, firstLine.slice(2), { by: "pointer" });
+  await game.waitToHear(start + 6 * beat);
+  assert.equal(await game.textOf(".prompt p"), "Clean. 2 more, and the birds will turn.");
+});
+
 function assertNear(actual, expected, tolerance) {
   const isNear =
     actual.length === expected.length &&

@@ -111,6 +111,13 @@ export function setUpStudio({ latency = 0, hasTimestamp = true, stored = {} }) {
       await nextFrame();
     },
 
+    // The sound goes on until `time` has been heard, while the page is too busy for any event. Its
+    // first frame after that comes ahead of the events that have been waiting.
+    async holdUpUntil(time) {
+      for (; heardTime() < time; pageTime += frameLength) await context.renderFrame();
+      await nextFrame();
+    },
+
     async click(label) {
       document.querySelector(`[aria-label="${label}"]`).click();
       await nextFrame();
