@@ -86,6 +86,25 @@ test("a tap counts though the page was held up until after the line's end", asyn
   assert.equal(await game.textOf(".prompt p"), "Clean. 2 more, and the birds will turn.");
 });
 
+test("a line's last note gets its own verdict, though its events lag or the page stalls", async (t) => {
+  for (const [chick, remark] of [
+    [[1350, 2020], /^Clean/],
+    [[1350, 2030], /^Let go of the third note/],
+    [[1550, 1600], /^You were late on the third note/],
+  ]) {
+    const game = await openGame(t);
+    let start = await game.begin("Line 1");
+    for (const stalledUntil of [null, 2100]) {
+      await game.play(start, firstLine.slice(0, 2));
+      if (stalledUntil) await game.holdUpUntil(start + stalledUntil);
+      await game.play(start, [chick], { lag: 80 });
+      await game.waitToHear(start + 6 * beat);
+      assert.match(await game.textOf(".prompt p"), remark);
+      start += 10 * beat;
+    }
+  }
+});
+
 function assertNear(actual, expected, tolerance) {
   const isNear =
     actual.length === expected.length &&
