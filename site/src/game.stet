@@ -19,6 +19,10 @@ import ./speaker { Speaker }
 const notice = 80
 const opening_pause = 500
 
+// A press can reach the page after a frame that came later than it did, above all if the page has
+// been held up. So a pass that lacks some gets this many milliseconds for them to arrive.
+const wait_for_presses = 100
+
 live saved_progress = storage.slot("progress", Progress {})
 pub live progress = @saved_progress.value
 
@@ -149,10 +153,16 @@ pub fn hear_bird(bird: Bird) {
 task follow_the_music {
   run while @is_playing
 
+  var overdue_since: Int? = none
   loop {
     frame_time = await Window.next_frame()
     @heard = heard_at(frame_time)
-    if @stage is :playing(session) and @heard >= session.round.deadline() { conclude(session) }
+    if @stage is :playing(session) and @heard >= session.round.deadline() {
+      since = overdue_since else @heard
+      must_wait = session.lacks_presses() and @heard < since + wait_for_presses
+      overdue_since = if must_wait { since } else { none }
+      if not must_wait { conclude(session) }
+    }
   }
 }
 

@@ -1,9 +1,10 @@
-// There is one key, and many ways to press it. The finger that landed last has it, as on a pipe that
-// plays one note at a time, so one that lingers can't block a tap or cut a note short.
+// There is one key, and many ways to press it. The finger that landed last has it, as on a pipe
+// that plays one note at a time, so one that lingers can't block a tap or cut a note short.
 
 pub type Finger = keyboard(key: Text) | pointer(id: Int)
 
-// Fingers that land within this many milliseconds make one press. Two notes can't be played so close.
+// Fingers that land within this many milliseconds make one press. Two notes can't be played so
+// close.
 const together = 80.0
 
 // The fingers that are making the latest press, and when that began.

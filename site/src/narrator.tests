@@ -38,6 +38,7 @@ test "each turn is told aloud, with the way to play, and a try that is sat out g
     ("Duet on line 5", "O-O-x.xx", "One row turns. You play forward."),
   )
   tab = open_game_after(["line-5"])
+  tab.set_frame_rate(10)
   tab.click(title)
   tab.press("space")
   learn(tab, rhythm)

@@ -88,6 +88,11 @@ fn is_part_of_line(press: Span, round: Round) -> Bool {
   round.phase.is_played and not is_with_count and press.from < round.deadline() - round.line_start()
 }
 
+// Whether there are notes for which no press has yet come and gone.
+pub fn Session.lacks_presses(self) -> Bool {
+  @round.phase.is_played and @released.size < @round.row.size
+}
+
 // The pitch of the player's pipe. It has only one for a turned line, so the melody stays hidden.
 pub fn Session.pipe_pitch(self, heard: Int) -> Pitch {
   claim if @round.phase == :backward { result == :mi }
