@@ -104,3 +104,12 @@ test "the quarry has another line as soon as one is turned" {
   tab.press("space")
   expect heading(tab) == "The quarry" and tab.texts(css(".word")) != words
 }
+
+test "the space bar carries on after Escape, though another lesson had the focus" {
+  tab = begin_first_line()
+  tab.focus("Line 3")
+  play(tab, "O-xx")
+  tab.press("escape")
+  tab.press("space")
+  expect heading(tab) == "Play along" and tab.count(css(".flame")) == 1
+}
