@@ -1,7 +1,8 @@
-import test_tabs { BrowserTab, css }
+import test_tabs { BrowserTab, css, wait }
 import ./narrator { Narrator }
 import ./player {
-  FakeNarrator, FakeSpeaker, begin_first_line, detail, next_line_start, wait_to_hear,
+  FakeNarrator, FakeSpeaker, begin_first_line, being_said, detail, heading, next_line_start,
+  open_game_after, wait_to_hear,
 }
 import ./speaker { Speaker }
 
@@ -69,4 +70,34 @@ test "a key that is held through a pause, or from carrying on, is neither heard 
   if each(true, false) { tab.click(css("#key")) } else { tab.key_down("enter") }
   wait_to_hear(next_line_start() + 2250)
   expect Speaker.start_pipe.calls.size == 1 and detail(tab).starts_with("Listen for as long")
+}
+
+test "whenever the guide asks for the key, the space bar does as it says, wherever the focus was" {
+  tab = open_game_after(List.filled_by(8, i => "line-{i + 1}"))
+  tab.set_frame_rate(1)
+  tab.click("The morning song")
+  tab.press("space")
+  way = each("escape", "leave", "finish", "arrow")
+  if way == "arrow" { tab.press("escape") }
+  tab.focus(
+    each("Line 3, passed", "Open settings", if way == "arrow" { "Hear the owl" } else { "Pause" })
+  )
+  match way {
+    // The first Escape only closes the button's tooltip.
+    "escape" => for _ in 0..2 { tab.press("escape") }
+    "arrow" => tab.press("right")
+    "finish" => wait(1m)
+    else => {
+      tab.hide()
+      tab.show()
+    }
+  }
+
+  expect being_said().contains("Press the key to")
+  tab.press("space")
+  expect heading(tab) == match way {
+    "arrow" => "Play along"
+    "finish" => "The quarry"
+    else => "Day follows night."
+  }
 }
