@@ -1,4 +1,5 @@
 // The middle of the page, which has the wall, the guide's words and the key.
+import browser
 import ./game
 import ./lamps { Lamps }
 import ./options
@@ -53,6 +54,16 @@ pub view Chamber() {
 }
 
 view Key() {
+  // Whenever the guide asks for the key, the space bar has to be it, and not some button that was
+  // tabbed to unseen.
+  task take_focus {
+    run while not game.is_playing
+    restart on game.prompt.spoken
+
+    await next_draw()
+    document.element("button#key").focus(prevent_scroll: true)
+  }
+
   <button
     id="key"
     class="plain"
