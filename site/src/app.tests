@@ -200,3 +200,16 @@ test "a tap counts though the other thumb is still lifting from the owl" {
   wait(1s)
   expect detail(tab) == "Clean. 2 more, and the birds will turn."
 }
+
+test "a small phone can pause once it has scrolled down to the key" {
+  tab = open_game()
+  tab.resize(375, 550)
+  tab.tap("Line 1")
+  tab.tap(css("#key"))
+
+  // A finger in the chamber is playing a note, so it can't scroll back up.
+  tab.finger_down(css(".prompt"), 20.0, 20.0)
+  tab.finger_move(css(".prompt"), 20.0, 200.0)
+  tab.finger_up()
+  expect tab.bounding_box("Pause").y >= 0.0
+}
