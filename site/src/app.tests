@@ -213,3 +213,19 @@ test "a small phone can pause once it has scrolled down to the key" {
   tab.finger_up()
   expect tab.bounding_box("Pause").y >= 0.0
 }
+
+test "on any screen, the pause and the settings stay in sight during a lesson, clear of the key" {
+  set_time_limit(120s)
+  (width, height) = each((320, 480), (375, 550), (390, 800), (800, 340), (1280, 400), (1280, 800))
+  tab = open_game()
+  tab.resize(width, height)
+  tab.tap("Line 8")
+  tab.tap(css("#key"))
+  for tool in tab.bounding_boxes(css(".tools button")) {
+    expect 0.0 <= tool.y <= F64(height) - tool.height and 0.0 <= tool.x <= F64(width) - tool.width
+    expect not tool.overlaps(tab.bounding_box(css("#key")))
+  }
+
+  tab.tap("Pause")
+  expect heading(tab) == "Paused"
+}
