@@ -37,10 +37,17 @@ main > header {
 
 h1 { margin: 0; color: var(--gold); font-size: 1.5rem; font-weight: 400 }
 
+/* During a lesson a finger plays and can't scroll, so the tools stay in sight and keep their room. */
+.tools { display: flex; align-items: center; justify-content: end; min-width: 4.5rem; min-height: 2rem }
+.tools .pinned { position: fixed; z-index: 1; flex-wrap: nowrap; border-radius: 0.5rem; background: var(--night) }
+
+@media (pointer: coarse) {
+  .tools { min-width: 6rem; min-height: 2.75rem }
+}
+
 /* Equal shares on both sides keep the lessons in the middle. */
 @media (width >= 68rem) {
   h1, .tools { flex: 1; white-space: nowrap }
-  .tools { justify-content: end }
 }
 
 #tuner { touch-action: manipulation }

@@ -33,31 +33,33 @@ view Page() {
 view Tools() {
   var is_choosing = false
 
-  <div class="row tools">
-    <button
-      class="ghost icon"
-      aria-label="Pause"
-      data-tip="Pause"
-      data-tip-keys="Esc"
-      disabled={not game.is_playing}
-      on.click={
-        game.pause()
-        Window.focus("key")
-      }
-    >
-      <Icon name={icons.pause}/>
-    </button>
-    <button
-      class="ghost icon"
-      aria-label="Open settings"
-      data-tip="Settings"
-      on.click={
-        game.pause()
-        @is_choosing = true
-      }
-    >
-      <Icon name={icons.sliders_horizontal}/>
-    </button>
+  <div class="tools">
+    <div class="row" class.pinned={game.is_playing}>
+      <button
+        class="ghost icon"
+        aria-label="Pause"
+        data-tip="Pause"
+        data-tip-keys="Esc"
+        disabled={not game.is_playing}
+        on.click={
+          game.pause()
+          Window.focus("key")
+        }
+      >
+        <Icon name={icons.pause}/>
+      </button>
+      <button
+        class="ghost icon"
+        aria-label="Open settings"
+        data-tip="Settings"
+        on.click={
+          game.pause()
+          @is_choosing = true
+        }
+      >
+        <Icon name={icons.sliders_horizontal}/>
+      </button>
+    </div>
   </div>
   if @is_choosing {
     <OptionsDialog
