@@ -1,4 +1,4 @@
-import test_tabs { css, wait }
+import test_tabs { css, role, wait }
 import ./narrator { Narrator }
 import ./player {
   FakeNarrator, FakeSpeaker, begin_first_line, cues, heading, learn, open_game, open_game_after,
@@ -112,4 +112,12 @@ test "the space bar carries on after Escape, though another lesson had the focus
   tab.press("escape")
   tab.press("space")
   expect heading(tab) == "Play along" and tab.count(css(".flame")) == 1
+}
+
+test "a keyboard can find out what a locked lesson is, and can't open it" {
+  tab = open_game()
+  tab.press_in("Line 5", "tab")
+  expect tab.texts(role(:tooltip)) == ["Duet on line 5, locked"]
+  tab.press("enter")
+  expect tab.texts(css("[aria-current]")) == ["1"]
 }
