@@ -121,3 +121,15 @@ test "a keyboard can find out what a locked lesson is, and can't open it" {
   tab.press("enter")
   expect tab.texts(css("[aria-current]")) == ["1"]
 }
+
+test "Tab shows every tooltip that a mouse can see during a lesson" {
+  tab = begin_first_line()
+  tab.focus("Line 1")
+  var tips = Set<Text>()
+  for _ in 0..tab.count(css("[data-tip]")) {
+    for tip in tab.texts(role(:tooltip)) { tips.add(tip) }
+    tab.press("tab")
+  }
+
+  expect tips.size == tab.count(css("[data-tip]"))
+}
