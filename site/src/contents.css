@@ -11,8 +11,8 @@ button {
   font: 1.05rem var(--font-heading);
 }
 
-button:disabled { border-style: dashed; opacity: 0.5 }
-button:enabled:hover { border-color: var(--gold) }
+button[aria-disabled="true"] { border-style: dashed; opacity: 0.5 }
+button:not([aria-disabled="true"]):hover { border-color: var(--gold) }
 button.passed { border-color: var(--gold); background: var(--gold); color: var(--soot) }
 button[aria-current] { box-shadow: 0 0 0 2px var(--night), 0 0 0 4px var(--chalk) }
 

@@ -20,11 +20,13 @@ view Entry(lesson: Lesson) {
   <button
     class="plain"
     class.passed={is_passed}
-    disabled={not is_open}
+    // A locked lesson can still take the focus, which shows its name.
+    aria-disabled={not is_open}
     aria-label={label}
     data-tip={label}
     aria-current={if lesson.id == game.lesson.id { "step" } else { none }}
     on.click={
+      if not is_open { return }
       game.open(lesson)
       Window.focus("key")
     }
