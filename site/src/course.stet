@@ -37,6 +37,7 @@ pub fn Standing.after(self, kind: Kind, is_clean: Bool) -> Standing? {
       and next.lamps == min(@lamps + 1, 3)
       and next.misses == 0
       and next.phase.has_turned == (next.lamps == 3)
+      and (next.phase == :duet) == (next.lamps == 3 and kind == :duet)
   }
 
   // Once they have turned, the second miss turns them back, with one lamp left to light.

@@ -11,6 +11,7 @@ pub fn Progress.has_passed(self, lesson: Lesson) -> Bool { @passed.has(lesson.id
 pub fn Progress.record(edit self, id: Text) {
   claim @passed.has(id)
   claim every earlier in old @passed { @passed.has(earlier) }
+  claim every passed in @passed { passed == id or (old @passed).has(passed) }
 
   if not @passed.has(id) { @passed.push(id) }
 }

@@ -92,6 +92,16 @@ pub proof fn backward_targets_mirror_the_forward_ones(along: Round, backward: Ro
   }
 }
 
+// No way of playing a line passes both forward and backward, if turning it moves any note.
+pub proof fn no_pass_is_clean_both_ways(along: Round, backward: Round, presses: [Span], i: Int) {
+  require along.phase == :along and backward.phase == :backward
+  require along.row == backward.row and along.pace == backward.pace
+  require 0 <= i < along.row.size and along.notes()[i].start != backward.notes()[i].start
+
+  claim verdict_on(presses, along.targets(), along.pace) != :clean
+    or verdict_on(presses, backward.targets(), backward.pace) != :clean
+}
+
 // Someone who plays just what the birds would sing is never told that they slipped.
 pub proof fn exact_playing_is_clean(round: Round) {
   claim verdict_on(round.targets(), round.targets(), round.pace) == :clean

@@ -18,6 +18,11 @@ pub fn cues_for(round: Round) -> List<Cue> {
     }
   }
 
+  // No other footstep is heard, so a warning is never false or blurred.
+  claim every i, cue in result {
+    if cue.sound is :step(_) { round.has_walk() and i < 8 }
+  }
+
   // The last four beats are counted, by stamps if the line is to be played backward, or else claps.
   spec walk_cues = if round.has_walk() { 10 } else { 0 }
   claim if round.phase.is_played {
@@ -35,6 +40,13 @@ pub fn cues_for(round: Round) -> List<Cue> {
 
   // The notes that the player is judged against are just those that the birds sing.
   claim if round.phase == :along { ends_by_singing(result, round.targets(), round.line_start()) }
+
+  // Nothing else has a tune while the line is being learned, so the melody stays hidden.
+  claim if round.phase == :along {
+    every cue in result {
+      cue.sound is :song(_, _) | :step(_) | :scrape | :clap(_) | :pulse | :drone
+    }
+  }
 
   // While the line is being played backward, nothing sings it.
   claim if round.phase == :backward {

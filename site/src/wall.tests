@@ -11,7 +11,7 @@ test "each bird has a word, and the turned reading has those words backward" {
 
 test "no line has the same rhythm from both ends" {
   for line in lines {
-    forward = notes(line.row, :left).map(note => (note.start, note.end()))
-    expect notes(line.row, :right).map(note => (note.start, note.end())) != forward
+    forward = notes(line.row, :left).map(note => note.start)
+    expect notes(line.row, :right).map(note => note.start) != forward
   }
 }
