@@ -7,7 +7,7 @@ import ./narrator { Narrator }
 import ./progress { Progress }
 import ./speaker { Speaker }
 
-// The fake's sound takes this long to reach the ear, which is more than a press is forgiven.
+// The fake's sound usually takes this long to reach the ear, which is more than a press is forgiven.
 pub const latency = 200
 
 // A test's clock starts at this time, and so do the time stamps of its first page.
@@ -16,7 +16,7 @@ const page_opened = 1_803_891_600_000
 fn audio_time() -> Int { Clock.now().ms() - page_opened }
 
 // The test's own clock lags during a wait, so the fake also follows the page's time stamps.
-pub data FakeSpeaker { has_sound: Bool = true, latest_stamp: Int = 0 }
+pub data FakeSpeaker { has_sound: Bool = true, lag: Int = latency, latest_stamp: Int = 0 }
 
 pub FakeSpeaker is Speaker {
   fn wake(self) -> Bool { @has_sound }
@@ -24,7 +24,7 @@ pub FakeSpeaker is Speaker {
 
   fn heard_at(edit self, page_time: F64) -> Int {
     @latest_stamp = page_time.to_int_clamped(0, Int.max_value())
-    @latest_stamp - latency
+    @latest_stamp - @lag
   }
 
   fn play(self, cue: Cue) {
@@ -50,7 +50,7 @@ pub fn cues(is_wanted: fn(Sound) -> Bool) -> List<Cue> {
   Speaker.play.calls.map(call => call.args.cue).filter(cue => is_wanted(cue.sound))
 }
 
-pub fn wait_to_hear(time: Int) { wait(Duration.from_ms(time + latency - audio_time())) }
+pub fn wait_to_hear(time: Int) { wait(Duration.from_ms(time - Speaker.heard_at(F64(audio_time())))) }
 
 // The line starts a beat after the last of the latest count.
 pub fn next_line_start(beat: Int = 450) -> Int {

@@ -1,0 +1,46 @@
+// When a bell or a knock is heard, and what follows it.
+import test_tabs
+import ./cue { Sound }
+import ./narrator { Narrator }
+import ./player { FakeNarrator, FakeSpeaker, begin_first_line, cues, learn, next_line_start, play }
+import ./speaker { Speaker }
+
+with test_tabs, Speaker = FakeSpeaker {}, Narrator = FakeNarrator {}
+
+fn times_of(is_wanted: fn(Sound) -> Bool) -> List<Int> { cues(is_wanted).map(cue => cue.at) }
+
+test "a knock comes a beat before the stamps or the steps" with Speaker = FakeSpeaker { lag: 40 } {
+  tab = begin_first_line()
+  learn(tab, "O-xx")
+  for _ in 0..2 { play(tab, "xx..") }
+
+  knocks = times_of(sound => sound == :knock)
+  expect times_of(sound => sound is :stamp(_))[4] - knocks[0] == 450
+  expect times_of(sound => sound is :step(_))[8] - knocks[1] == 450
+}
+
+test "a bell comes a beat before the whole warning, or the birds' answer" {
+  tab = begin_first_line()
+  learn(tab, "O-xx")
+  play(tab, "xxO-")
+  bells = times_of(sound => sound is :bell(_))
+  expect times_of(sound => sound is :step(_) | :stamp(_))
+    == List.filled_by(12, i => bells[2] + 450 * (i + 1))
+  expect (bells[2] - times_of(sound => sound is :clap(_))[0]) % 450 == 0
+  expect times_of(sound => sound is :song(_, _))[9] - bells[3] == 450
+}
+
+test "a bell that is on time holds nothing up" with Speaker = FakeSpeaker { lag: 0 } {
+  tab = begin_first_line()
+  line_end = next_line_start() + 1800
+  play(tab, "O-xx")
+  expect times_of(sound => sound is :bell(_)) == [line_end + 450]
+  expect times_of(sound => sound is :clap(_))[4] == line_end + 900
+}
+
+test "a pass that is only listened to leaves no beat for a verdict" {
+  tab = begin_first_line()
+  line_end = next_line_start() + 1800
+  play(tab, "....")
+  expect times_of(sound => sound is :clap(_))[4] == line_end + 900
+}
