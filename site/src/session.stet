@@ -149,6 +149,14 @@ pub fn Session.conclude(edit self, earliest: Int) -> Bool {
       and (@round.start - was.start) % was.pace.beat == 0
   }
 
+  // It starts on the first beat that leaves a breath after the line, and a whole beat that is still
+  // to come for any bell or knock.
+  claim if result {
+    has_verdict_sound = not old @presses(@round.deadline()).is_empty()
+    soonest = max(was.end(), if has_verdict_sound { earliest + was.pace.beat } else { earliest })
+    soonest <= @round.start < soonest + was.pace.beat
+  }
+
   // A duet is with the pass that made the row turn, however many tries it takes.
   claim if result and @round.phase == :duet {
     @round.recording

@@ -1,8 +1,12 @@
 // When a bell or a knock is heard, and what follows it.
-import test_tabs
+import test_tabs { wait }
 import ./cue { Sound }
+import ./judge { Pace }
 import ./narrator { Narrator }
-import ./player { FakeNarrator, FakeSpeaker, begin_first_line, cues, learn, next_line_start, play }
+import ./player {
+  FakeNarrator, FakeSpeaker, begin_first_line, cues, heading, learn, next_line_start,
+  open_game_after, play,
+}
 import ./speaker { Speaker }
 
 with test_tabs, Speaker = FakeSpeaker {}, Narrator = FakeNarrator {}
@@ -43,4 +47,41 @@ test "a pass that is only listened to leaves no beat for a verdict" {
   line_end = next_line_start() + 1800
   play(tab, "....")
   expect times_of(sound => sound is :clap(_))[4] == line_end + 900
+}
+
+test "each verdict has just one beat to itself, at any pace and delay, and on a page that stalls" {
+  set_time_limit(120s)
+  (title, passes, ending) = each(
+    ("Line 1", ["O-xx", "O-xx", "O-xx", "xx..", "xxx.", "O-x.", "O-xx", "xxO-"], "That’s it"),
+    (
+      "Duet on line 5",
+      [
+        "O-O-x.xx", "O-O-x.xx", "O-O-x.xx", "O-......", "x.x.x.xx", "O-......", "O-O-x.xx",
+        "O-O-x.xx",
+      ],
+      "Both ways at once",
+    ),
+  )
+  pace = Pace.all[each(0..3)]
+  (delay, frame_rate) = each((-100, 20), (0, 5), (500, 5), (0, 1))
+  tab = open_game_after(["line-5"])
+  tab.set_frame_rate(frame_rate)
+  tab.click("Open settings")
+  tab.type("Pace", pace.title)
+  tab.type("Sound delay", "{delay}")
+  tab.click("Done")
+  tab.click(title)
+  tab.press("space")
+  for rhythm in passes {
+    play(tab, rhythm, late: delay, beat: pace.beat)
+    wait(2s / frame_rate)
+  }
+
+  verdicts = times_of(sound => sound is :bell(_) | :knock)
+  others = times_of(sound => sound is not :bell(_) | :knock)
+  expect heading(tab) == ending and verdicts.size == passes.size
+  for verdict in verdicts {
+    expect (verdict - others[0]) % pace.beat == 0
+    expect others.filter(at => at >= verdict).min() == verdict + pace.beat
+  }
 }
