@@ -23,6 +23,10 @@ async function openGame(t, setUp = {}) {
     game[name] = (...args) => tab.evaluate(`studio.${name}(...${JSON.stringify(args)})`);
   }
 
+  // From one line's start to the next, for a pass that is played. Sound that is 240 ms late puts the
+  // verdict on the second beat after the line, and the count waits a beat for it.
+  game.roundLength = (beats) => (4 + beats + (setUp.latency ? 3 : 2)) * beat;
+
   game.heading = () => game.textOf(".prompt h2");
   game.listen = async (from, to) => new Recording(await game.record(from, to));
 
@@ -71,7 +75,7 @@ for (const [device, setUp, by] of [
       await game.play(start, [owl, ...firstLine.slice(1)], { by, lag: 60 });
       await game.waitToHear(start + 5 * beat);
       assert.equal(await game.textOf(".prompt p"), remark);
-      start += 10 * beat;
+      start += game.roundLength(4);
     }
   });
 }
@@ -114,7 +118,7 @@ function assertNear(actual, expected, tolerance) {
 
 // Plays three passes of a line that is `beats` long, and returns when the birds will start to walk.
 async function learn(game, start, presses, beats) {
-  const round = (4 + beats + 2) * beat;
+  const round = game.roundLength(beats);
   for (const pass of [0, 1, 2]) await game.play(start + pass * round, presses);
   return start + 3 * round - 4 * beat;
 }

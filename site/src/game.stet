@@ -134,11 +134,8 @@ pub fn pause() {
 }
 
 fn sound_round(session: Session) {
+  if session.verdict_cue() is some(verdict) { sound(verdict) }
   for cue in cues_for(session.round) { sound(cue) }
-
-  if session.verdict_sound() is some(verdict) {
-    sound(Cue { sound: verdict, at: session.round.beat_from(Speaker.now() + notice) })
-  }
 }
 
 pub fn hear_bird(bird: Bird) {

@@ -7,7 +7,7 @@ import ./narrator { Narrator }
 import ./progress { Progress }
 import ./speaker { Speaker }
 
-// The fake's sound usually takes this long to reach the ear, which is more than a press is forgiven.
+// By default the fake's sound takes this long to reach the ear, more than a press is forgiven.
 pub const latency = 200
 
 // A test's clock starts at this time, and so do the time stamps of its first page.
@@ -50,7 +50,9 @@ pub fn cues(is_wanted: fn(Sound) -> Bool) -> List<Cue> {
   Speaker.play.calls.map(call => call.args.cue).filter(cue => is_wanted(cue.sound))
 }
 
-pub fn wait_to_hear(time: Int) { wait(Duration.from_ms(time - Speaker.heard_at(F64(audio_time())))) }
+pub fn wait_to_hear(time: Int) {
+  wait(Duration.from_ms(time - Speaker.heard_at(F64(audio_time()))))
+}
 
 // The line starts a beat after the last of the latest count.
 pub fn next_line_start(beat: Int = 450) -> Int {

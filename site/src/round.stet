@@ -61,7 +61,7 @@ table lower_phase(phase: Phase) -> Phase {
 }
 
 // The first beat of this round's pulse that falls at `time` or later.
-pub fn Round.beat_from(self, time: Int) -> Int {
+fn Round.beat_from(self, time: Int) -> Int {
   claim time <= result < time + @pace.beat
   claim (result - @start) % @pace.beat == 0
 

@@ -2,9 +2,10 @@
 // Each press is timed by the moment of the music that was reaching the player's ears.
 import ./birds { Pitch, beats_in, is_rest }
 import ./course { Kind, Phase, Standing, lamps_to_light }
-import ./cue { Sound }
+import ./cue { Cue, Sound }
 import ./judge { Pace, Span, Verdict, verdict_on }
 import ./round { Round }
+import ./score { cues_for }
 import ./wall { Line, lines }
 
 // A round that has been played and judged.
@@ -103,8 +104,8 @@ pub fn Session.pipe_pitch(self, heard: Int) -> Pitch {
   nearest?.pitch else panic("a row has at least one bird")
 }
 
-// Judges the round at its deadline, and lays out the next to start no sooner than `earliest`.
-// Returns false if the lesson is over.
+// Judges the round at its deadline, and lays out the next. `earliest` is the first moment for which
+// a sound can still be scheduled. Returns false if the lesson is over.
 pub fn Session.conclude(edit self, earliest: Int) -> Bool {
   spec was = old @round
   spec is_clean = verdict_on(old @presses(@round.deadline()), was.targets(), was.pace) == :clean
@@ -157,6 +158,10 @@ pub fn Session.conclude(edit self, earliest: Int) -> Bool {
     soonest <= @round.start < soonest + was.pace.beat
   }
 
+  claim if result and @verdict_cue() is some(cue) {
+    cue.at >= earliest and cue.at > was.line_end() and cue.at + was.pace.beat == @round.start
+  }
+
   // A duet is with the pass that made the row turn, however many tries it takes.
   claim if result and @round.phase == :duet {
     @round.recording
@@ -166,7 +171,8 @@ pub fn Session.conclude(edit self, earliest: Int) -> Bool {
   presses = @presses(@round.deadline())
   verdict = verdict_on(presses, @round.targets(), @round.pace)
   next = @standing.after(@kind, verdict == :clean) else return false
-  var round = @round.followed_by(next.phase, earliest)
+  verdict_length = if verdict == :listened { 0 } else { @round.pace.beat }
+  var round = @round.followed_by(next.phase, earliest + verdict_length)
   if @round.phase == :along { round.recording = presses }
   self = Session {
     kind: @kind,
@@ -198,6 +204,22 @@ pub fn Session.verdict_sound(self) -> Sound? {
     :listened => none
     :clean => :bell(@standing.lamps + (if pass.round.phase == :along { 0 } else { 1 }))
     :slipped(_, _) | :extra(_) => :knock
+  }
+}
+
+// A bell or a knock has the beat before the round, which `conclude` has left for it.
+pub fn Session.verdict_cue(self) -> Cue? {
+  Cue { sound: try @verdict_sound(), at: @round.time_of(-1) }
+}
+
+// A bell or a knock comes at least a beat before every footstep, clap and stamp that follows it.
+pub proof fn a_verdict_never_covers_a_signal(session: Session, verdict: Cue) {
+  require session.verdict_cue() == verdict
+
+  claim every cue in cues_for(session.round) {
+    if cue.sound is :step(_) | :clap(_) | :stamp(_) {
+      cue.at >= verdict.at + session.round.pace.beat
+    }
   }
 }
 
