@@ -1,4 +1,4 @@
-import test_tabs { BrowserTab, css }
+import test_tabs { BrowserTab, css, wait }
 import ./narrator { Narrator }
 import ./player {
   FakeNarrator, FakeSpeaker, heading, learn, next_line_start, open_game_after, play, wait_to_hear,
@@ -37,4 +37,73 @@ test "the legend puts the vulture's rest first from the turn until the birds tur
   expect_legend(tab, "Once more, backward", rest_first)
   play(tab, "x.xxO-xxO-")
   expect_legend(tab, "The birds turn back", tap_first)
+}
+
+// The rhythm that someone would play who had only the wall and the legend to go by.
+fn as_the_legend_says(tab: BrowserTab) -> Text {
+  (facing, some(names)) = tab.name_of(css(".wall svg")).cut_text(": ") else panic("no birds")
+  birds = names.cut('.').0.split_text(", ").list()
+  vulture = if tab.texts(css(".legend small"))[2] == rest_first { ".x" } else { "x." }
+  in_order = if facing.ends_with("right") { birds.reversed() } else { birds }
+  in_order.join("").replace("owl", "O-").replace("quail chick", "x").replace("vulture", vulture)
+}
+
+test "doing as the legend says passes any lesson that has a vulture" {
+  set_time_limit(120s)
+  title = each(
+    "Line 3, passed",
+    "Line 4, passed",
+    "Line 5, passed",
+    "Line 6, passed",
+    "Line 7, passed",
+    "Line 8, passed",
+    "Duet on line 5",
+    "Duet on line 7",
+    "Duet on line 8",
+  )
+  tab = begin(title)
+  for _ in 0..4 { play(tab, as_the_legend_says(tab)) }
+
+  expect heading(tab) == if title.starts_with("Duet") { "Both ways at once" } else { "That’s it" }
+}
+
+test "the legend stays turned through a lesson's ending, until the next is opened" {
+  tab = begin("Line 1, passed")
+  learn(tab, "O-xx")
+  play(tab, "xxO-")
+  for stage in ["That’s it", "The hidden melody", "You turned it"] {
+    expect_legend(tab, stage, rest_first)
+    wait(4s)
+  }
+
+  tab.press("space")
+  expect_legend(tab, "Line 2", tap_first)
+}
+
+test "the legend turns back when a new pace begins the lesson afresh" {
+  tab = begin("Line 1, passed")
+  learn(tab, "O-xx")
+  tab.click("Open settings")
+  tab.type("Pace", "Gentle")
+  tab.click("Done")
+  expect_legend(tab, "Paused", rest_first)
+  tab.press("space")
+  expect_legend(tab, "Play along", tap_first)
+}
+
+test "the legend never changes in a duet, or in the morning song" {
+  set_time_limit(120s)
+  (title, passes, ending) = each(
+    ("Duet on line 5", 4, "You met yourself coming back"),
+    ("The morning song", 0, "The whole wall, from its other end"),
+  )
+  tab = begin(title)
+  always(
+    () => tab.texts(css(".legend small"))[2] == tap_first,
+    () => {
+      for _ in 0..passes { play(tab, "O-O-x.xx") }
+      wait(1m)
+    },
+  )
+  expect_legend(tab, ending, tap_first)
 }
