@@ -1,7 +1,7 @@
 // The game's state. It passes the key and the clock to the session, and the session's sounds to the
 // speaker.
 import storage
-import ./birds { Bird }
+import ./birds { Bird, Facing }
 import ./cue { Cue }
 import ./grip { Finger, Grip }
 import ./guide { Stage, may_speak, prompt_for }
@@ -41,6 +41,12 @@ pub live is_playing = @stage is :playing(_)
 pub live line = match @stage {
   :playing(session) | :paused(session) => session.line
   else => @lesson.line
+}
+
+// The song's birds stand turned, but not for the player to follow.
+pub live way_to_play = match @stage {
+  :playing(session) | :paused(session) | :finished(session) if session.kind != :song => session.round.phase.facing
+  else => Facing.left
 }
 
 pub live scene = scene_at(@stage, @heard)

@@ -1,12 +1,13 @@
 // Says how each bird is played, and lets it be heard.
-import ./birds { Bird }
+import ./birds { Bird, Facing }
 import ./carvings { Carving }
 import ./game
 
-table how_to_play(bird: Bird) -> Str {
-  :owl     => "Hold for two beats"
-  :chick   => "Tap"
-  :vulture => "Tap, then rest"
+table how_to_play(bird: Bird, facing: Facing) -> Str {
+  :owl     | _      => "Hold for two beats"
+  :chick   | _      => "Tap"
+  :vulture | :left  => "Tap, then rest"
+  :vulture | :right => "Rest, then tap"
 }
 
 pub view Legend() {
@@ -23,7 +24,9 @@ pub view Legend() {
         }
       >
         <svg viewBox="-80 -185 185 190" aria-hidden="true"><Carving bird={bird}/></svg>
-        <span><strong>{bird.title}</strong><small>{how_to_play(bird)}</small></span>
+        <span>
+          <strong>{bird.title}</strong><small>{how_to_play(bird, game.way_to_play)}</small>
+        </span>
       </button>
     }
   </div>
