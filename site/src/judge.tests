@@ -36,3 +36,24 @@ test "a note that is left out, or one too many, is named" {
   expect judged([(0, 700), (900, 980)]) == :slipped(2, :missed)
   expect judged([(0, 700), (900, 980), (1800, 1850), (2250, 2300)]) == :extra(3)
 }
+
+test "the owl has to outlast every tap, and a tie is a slip" {
+  expect judged([(0, 600), (900, 1499), (1800, 2399)]) == :clean
+  expect judged([(0, 600), (900, 1500), (1800, 1850)]) == :slipped(0, :cut_short)
+  expect judged([(0, 600), (900, 980), (1800, 2400)]) == :slipped(0, :cut_short)
+}
+
+test "any other slip is named before an owl that a tap outlasted" {
+  expect judged([(0, 500), (900, 1500), (1960, 2000)]) == :slipped(2, :late)
+  expect judged([(0, 500), (900, 1575), (1800, 1850)]) == :slipped(1, :held_on)
+  expect judged([(0, 500), (900, 1500)]) == :slipped(2, :missed)
+  expect judged([(0, 500), (900, 1500), (1800, 1850), (2250, 2300)]) == :extra(3)
+}
+
+test "the first owl that was too short is named, and owls aren't compared with each other" {
+  owls = [0, 900, 1800].map(from => Span { from, to: from + 900 })
+  holds = [(0, 800), (900, 1500), (1800, 2300)].map(((from, to)) => Span { from, to })
+  (chick, tap) = (Span { from: 2700, to: 3150 }, Span { from: 2700, to: 3350 })
+  expect verdict_on(holds, owls, :steady) == :clean
+  expect verdict_on(holds + [tap], owls + [chick], :steady) == :slipped(1, :cut_short)
+}

@@ -1,7 +1,7 @@
 import test_tabs { BrowserTab, css }
 import ./narrator { Narrator }
 import ./player {
-  FakeNarrator, FakeSpeaker, begin_first_line, being_said, cues, detail, heading, learn,
+  FakeNarrator, FakeSpeaker, begin_first_line, being_said, cues, detail, heading, hold_each, learn,
   next_line_start, open_game, play, wait_to_hear,
 }
 import ./speaker { Speaker }
@@ -75,15 +75,6 @@ fn begin_with_delay(title: Str, delay: Int) -> BrowserTab {
   tab
 }
 
-fn hold_each(tab: BrowserTab, start: Int, presses: [(Int, Int)]) {
-  for (from, to) in presses {
-    wait_to_hear(start + from)
-    tab.key_down("space")
-    wait_to_hear(start + to)
-    tab.key_up("space")
-  }
-}
-
 test "the sound delay moves a release as far as it moves a press" {
   delay = each(-100, 500)
   tab = begin_with_delay("Line 1", delay)
@@ -91,7 +82,8 @@ test "the sound delay moves a release as far as it moves a press" {
   // The owl has to be held until 450, and the last chick let go before 2025.
   for (owl_ends, chick_ends, remark) in [
     (440, 1400, "Hold the first note, the owl’s, for longer."),
-    (460, 2010, "Clean. 2 more, and the birds will turn."),
+    (460, 1400, "Clean. 2 more, and the birds will turn."),
+    (700, 2010, "Clean. 1 more, and the birds will turn."),
     (460, 2040, "Let go of the third note, the quail chick’s, sooner."),
   ] {
     start = next_line_start() + delay

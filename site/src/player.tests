@@ -97,6 +97,15 @@ pub fn play(tab: BrowserTab, rhythm: Str, late: Int = 0, beat: Int = 450) {
   wait_to_hear(start - min(late, 0) + (rhythm.size + 1) * beat)
 }
 
+pub fn hold_each(tab: BrowserTab, start: Int, presses: [(Int, Int)]) {
+  for (from, to) in presses {
+    wait_to_hear(start + from)
+    tab.key_down("space")
+    wait_to_hear(start + to)
+    tab.key_up("space")
+  }
+}
+
 pub fn learn(tab: BrowserTab, rhythm: Str) {
   for _ in 0..3 { play(tab, rhythm) }
 }

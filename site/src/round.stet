@@ -107,6 +107,15 @@ pub proof fn exact_playing_is_clean(round: Round) {
   claim verdict_on(round.targets(), round.targets(), round.pace) == :clean
 }
 
+// In a clean pass, each owl was held for longer than any other bird, whichever way they face.
+pub proof fn every_hold_outlasts_every_tap(round: Round, presses: [Span], owl: Int, other: Int) {
+  require verdict_on(presses, round.targets(), round.pace) == :clean
+  require 0 <= owl < round.row.size and round.notes()[owl].bird == :owl
+  require 0 <= other < round.row.size and round.notes()[other].bird != :owl
+
+  claim presses[owl].to - presses[owl].from > presses[other].to - presses[other].from
+}
+
 // No pass is clean if the key was down in the middle of a rest, whichever way the birds face.
 pub proof fn rests_have_to_be_kept(round: Round, presses: [Span], beat: Int) {
   require every note in round.notes() { beat < note.start or beat >= note.start + note.bird.sung }

@@ -1,11 +1,11 @@
-// When a bell or a knock is heard, and what follows it.
-import test_tabs { wait }
+// Which passes get a bell or a knock, when that is heard, and what follows it.
+import test_tabs { css, wait }
 import ./cue { Sound }
 import ./judge { Pace }
 import ./narrator { Narrator }
 import ./player {
-  FakeNarrator, FakeSpeaker, begin_first_line, cues, heading, learn, next_line_start,
-  open_game_after, play,
+  FakeNarrator, FakeSpeaker, begin_first_line, being_said, cues, detail, heading, hold_each, learn,
+  next_line_start, open_game_after, play,
 }
 import ./speaker { Speaker }
 
@@ -84,4 +84,41 @@ test "each verdict has just one beat to itself, at any pace and delay, and on a 
     expect (verdict - others[0]) % pace.beat == 0
     expect others.filter(at => at >= verdict).min() == verdict + pace.beat
   }
+}
+
+test "a pass gets a bell and a lamp only if its holds are longer than its taps" {
+  (title, presses, is_clean) = each(
+    ("Line 3", [(0, 90), (450, 1100), (1350, 1440), (1950, 2250)].list(), false),
+    ("Line 3", [(0, 90), (450, 1000), (1350, 1440), (1800, 2350)].list(), false),
+    ("Line 3", [(0, 90), (450, 1000), (1350, 1440), (1800, 2351)].list(), true),
+    ("Line 1", [(0, 900), (900, 1350), (1350, 2000)].list(), true),
+    ("Line 1", [(150, 450), (900, 990), (1350, 1440)].list(), true),
+  )
+  tab = open_game_after([])
+  tab.click(title)
+  tab.press("space")
+  hold_each(tab, next_line_start(), presses)
+  wait(1s)
+  verdicts = cues(sound => sound is :bell(_) | :knock).map(cue => cue.sound)
+  if is_clean {
+    expect verdicts == [:bell(1)] and tab.count(css(".flame")) == 1
+  } else {
+    expect verdicts == [:knock] and tab.count(css(".flame")) == 0
+    expect detail(tab) == "Hold the fourth note, the owl’s, for longer."
+    expect being_said() == "Hold the owl."
+  }
+}
+
+test "a hold has to be longer than a tap backward, and in a duet" {
+  (title, presses, owl) = each(
+    ("Line 5, passed", [(0, 90), (450, 1050), (1350, 1440), (1800, 2500), (2700, 3200)], "fifth"),
+    ("Duet on line 5", [(0, 700), (900, 1400), (1800, 2400), (2700, 2790), (3150, 3240)], "second"),
+  )
+  tab = open_game_after(["line-5"])
+  tab.click(title)
+  tab.press("space")
+  learn(tab, "O-O-x.xx")
+  hold_each(tab, next_line_start(), presses)
+  wait(1s)
+  expect detail(tab) == "Hold the {owl} note, the owl’s, for longer."
 }
