@@ -18,7 +18,7 @@ pub data Span { from: Int, to: Int }
 pub fn Span.length(self) -> Int { @to - @from }
 
 // The owl's note is a hold, and the other birds' are taps.
-fn is_hold(note: Span, pace: Pace) -> Bool { note.length() > pace.beat }
+pub fn is_hold(note: Span, pace: Pace) -> Bool { note.length() > pace.beat }
 
 pub type Fault = missed | early | late | cut_short | held_on
 

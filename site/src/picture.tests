@@ -1,7 +1,7 @@
 import test_tabs { BrowserTab, css, wait }
 import ./narrator { Narrator }
 import ./player {
-  FakeNarrator, FakeSpeaker, begin_first_line, learn, next_line_start, open_game, play,
+  FakeNarrator, FakeSpeaker, begin_first_line, hold_each, learn, next_line_start, open_game, play,
   wait_to_hear,
 }
 import ./speaker { Speaker }
@@ -28,6 +28,24 @@ test "a clean pass lights a lamp, and each press leaves a mark" {
   play(tab, "x.xx")
   expect tab.name_of(css(".lamps")) == "1 of 3 lamps lit" and tab.count(css(".ink.good")) == 2
   expect tab.attribute(css(".ink:not(.good)"), "x2") == "20"
+}
+
+test "each owl that a tap has outlasted is marked as a slip" {
+  tab = open_game()
+  tab.click("Line 2")
+  tab.press("space")
+  for (last_tap, slips) in [(499, 0), (500, 1), (600, 2)] {
+    hold_each(tab, next_line_start(), [
+      (0, 600),
+      (900, 990),
+      (1350, 1440),
+      (1800, 2300),
+      (2700, 2700 + last_tap),
+    ])
+    wait(1s)
+    expect tab.count(css(".ink.good")) == 5 - slips
+    expect tab.count(css(".ink:not(.good):is([x1='0'], [x1='400'])")) == slips
+  }
 }
 
 test "turned birds keep their places, keep still, and are played from the right" {

@@ -1,7 +1,7 @@
 // What the wall shows at each moment of the music. Places are in beats from the wall's left end.
 import ./birds { Facing, Glyph, beats_in }
 import ./guide { Stage }
-import ./judge { Span, fault_in }
+import ./judge { Span, fault_in, is_hold }
 import ./round { Round, walk_beats }
 import ./session { Session }
 
@@ -139,13 +139,20 @@ fn ink_at(session: Session, heard: Int) -> List<Ink> {
 }
 
 fn ink_of(round: Round, presses: [Span]) -> List<Ink> {
-  targets = round.targets()
+  holds = round.targets().filter(note => is_hold(note, round.pace))
+  taps = round.targets().filter(note => not is_hold(note, round.pace))
+  good_taps = presses.filter(press => plays_any(press, taps, round))
   presses.map(press => {
     from = place_of(round, max(press.from, -round.pace.half_beat()))
     to = place_of(round, press.to)
-    is_good = targets.any(note => fault_in(press, note, round.pace) is none)
+    is_good = good_taps.has(press)
+      or (plays_any(press, holds, round) and good_taps.all(tap => tap.length() < press.length()))
     Ink { left: min(from, to), right: max(from, to), is_good }
   })
+}
+
+fn plays_any(press: Span, notes: [Span], round: Round) -> Bool {
+  notes.any(note => fault_in(press, note, round.pace) is none)
 }
 
 // A bird stands over the beats that it sings, though the vulture needs some of its rest's room too.
