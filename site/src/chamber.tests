@@ -1,8 +1,11 @@
+import json
 import test_tabs { BrowserTab, css, wait }
+import ./judge { Pace }
 import ./narrator { Narrator }
+import ./options { Options }
 import ./player {
   FakeNarrator, FakeSpeaker, begin_first_line, being_said, detail, heading, next_line_start,
-  open_game_after, wait_to_hear,
+  open_game, open_game_after, wait_to_hear,
 }
 import ./speaker { Speaker }
 
@@ -22,10 +25,13 @@ fn move(tab: BrowserTab, way: Way, is_down: Bool) {
 }
 
 // What the guide says about one pass through the first line. The presses may overlap.
-fn remark_after(presses: [(Way, Int, Int)]) -> Text {
-  tab = begin_first_line()
+fn remark_after(presses: [(Way, Int, Int)], pace: Pace = :steady) -> Text {
+  tab = open_game()
+  tab.store(:local, "options", json.encode(Options { pace }))
+  tab.press("space")
+  tab.press("space")
   tab.hover(css("#key"))
-  start = next_line_start()
+  start = next_line_start(pace.beat)
   earlier_stops = Speaker.stop_pipe.calls.size
   moves = presses.flat_map(((way, from, to)) => [(from, way, true), (to, way, false)])
   for (time, way, is_down) in moves.sorted_by(it => it.0) {
@@ -59,6 +65,10 @@ test "any two fingers can share the key, and neither loses or ends the other's n
     ),
   )
   expect remark_after(presses) == remark
+}
+
+test "a late chick and an early one are two notes, though their keys overlap" {
+  expect remark_after([(:space, 0, 540), (:space, 830, 1000), (:enter, 970, 1060)], :brisk) == clean
 }
 
 test "a key that is held through a pause, or from carrying on, is neither heard nor judged" {

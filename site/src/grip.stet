@@ -16,6 +16,10 @@ pub fn Grip.is_down(self) -> Bool { not @fingers.is_empty() }
 
 // Returns true if this begins a new press.
 pub fn Grip.land(edit self, finger: Finger, time_stamp: F64) -> Bool {
+  // The 80 is the owner's, and is written out so that a change to `together` is caught.
+  claim result == (old @fingers.is_empty() or time_stamp - old @since >= 80.0)
+  claim identical(@since, if result { time_stamp } else { old @since })
+
   is_new = not @is_down() or time_stamp - @since >= together
   if is_new { self = Grip { fingers: [], since: time_stamp } }
   @fingers.push(finger)
