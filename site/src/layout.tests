@@ -1,8 +1,9 @@
 // What fits where on the screen, which only a real browser can tell.
 import json
 import test_tabs { BrowserTab, css, open_blank_tab, wait }
+import ./lessons { lessons }
 import ./narrator { Narrator }
-import ./player { FakeNarrator, FakeSpeaker, heading, play }
+import ./player { FakeNarrator, FakeSpeaker, heading, learn, play }
 import ./progress { Progress }
 import ./speaker { Speaker }
 
@@ -45,4 +46,53 @@ test "a phone that is held sideways shows the whole of the last duet" {
   expect_in_sight(tab, "Both ways at once")
   wait(8s)
   expect_in_sight(tab, "You met yourself coming back")
+}
+
+test "sideways, every lesson is in sight as it opens, plays and pauses, even after a scroll" {
+  set_time_limit(120s)
+  (width, height) = each((844, 390), (667, 320), (932, 430))
+  tab = open_phone(width, height)
+  for i, lesson in lessons {
+    tab.tap(css("nav button:nth-of-type({i + 1})"))
+    expect_in_sight(tab, lesson.title, width, height)
+    tab.scroll_by(css(".prompt"), 0.0, 1000.0)
+    tab.tap(css("#key"))
+    playing = if lesson.kind == :song { "Day follows night." } else { "Play along" }
+    expect_in_sight(tab, playing, width, height)
+    tab.tap("Pause")
+    expect_in_sight(tab, "Paused", width, height)
+  }
+}
+
+test "sideways, a line is in sight as it turns, turns back and ends, though it was begun upright" {
+  set_time_limit(120s)
+  tab = open_phone(390, 600)
+  tab.tap("Line 1, passed")
+  tab.tap(css("#key"))
+  tab.resize(844, 390)
+  learn(tab, "O-xx")
+  for (stage, rhythm) in [
+    ("The birds turn round", "xx.."),
+    ("Once more, backward", "O-xx"),
+    ("The birds turn back", "O-xx"),
+    ("The birds turn round", "xxO-"),
+  ] {
+    expect_in_sight(tab, stage)
+    play(tab, rhythm)
+  }
+
+  for stage in ["That’s it", "The hidden melody", "You turned it"] {
+    expect_in_sight(tab, stage)
+    wait(4s)
+  }
+}
+
+test "sideways, the whole poem is in sight after the morning song" {
+  set_time_limit(120s)
+  tab = open_phone(844, 390)
+  tab.tap("The morning song")
+  tab.tap(css("#key"))
+  wait(1m)
+  tab.scroll_by(css(".prompt"), 0.0, 1000.0)
+  expect_in_sight(tab, "The whole wall, from its other end")
 }
