@@ -114,3 +114,25 @@ h1 { margin: 0; color: var(--gold); font-size: 1.5rem; font-weight: 400 }
   .legend { justify-content: space-evenly; gap: 0.5rem }
   .legend button { flex-direction: column; gap: 0.3rem; text-align: center }
 }
+
+/* A phone that is held sideways gets the whole page at once, so nothing can scroll out of sight.
+   The wall has whatever height is left, and the lamps and the key go beside the guide's words. */
+@media (height < 30rem) and (orientation: landscape) {
+  main { height: 100dvh }
+  main > header { flex-wrap: nowrap; gap: 0.75rem; min-height: 2.75rem; padding: 0 0.75rem }
+  h1 { min-width: 6rem; font-size: 0.95rem; line-height: 1.1 }
+  .chamber { display: grid; grid-template: minmax(7rem, 1fr) auto auto / 1fr 11.5rem; min-height: 0 }
+  .chamber > :first-child { grid-column: 1 / -1 }
+  .lamps { grid-area: 2 / 2; width: 7rem; margin-block: 0.3rem 0.4rem }
+  .prompt { grid-area: 2 / 1 / 4; min-height: 0; padding: 0.4rem 0.75rem 0 }
+  .prompt h2 { font-size: 1.2rem }
+  .prompt p { margin-top: 0.15rem; font-size: 0.9rem; line-height: 1.3 }
+  #key { width: 10rem; height: 3rem; outline-offset: 2px }
+  #key strong { font-size: 1.1rem }
+  #key small { display: none }
+  .legend { gap: 1.5rem; padding: 0.15rem }
+  .legend button { flex-direction: row; gap: 0.4rem }
+  .legend svg { width: 1.6rem; height: 1.6rem; padding: 0.1rem }
+  .legend span { display: flex; align-items: baseline; gap: 0.4rem }
+  .legend strong { font-size: 0.95rem }
+}

@@ -110,3 +110,9 @@ text { fill: var(--soot); font-family: var(--font-heading); text-anchor: middle 
   .wall::after { opacity: 0.4 }
   .word { font-size: 29px }
 }
+
+@media (height < 30rem) and (orientation: landscape) {
+  .wall { --height: 100% }
+  .word { font-size: 26px }
+  .poem { gap: 0; padding-block: 0; font-size: min(1rem, 4dvh); line-height: 1.1 }
+}
