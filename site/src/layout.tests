@@ -1,11 +1,12 @@
 // What fits where on the screen, which only a real browser can tell.
 import json
-import test_tabs { BrowserTab, css, open_blank_tab, wait }
+import test_tabs { BoundingBox, BrowserTab, becomes_true, css, open_blank_tab, wait }
 import ./lessons { lessons }
 import ./narrator { Narrator }
 import ./player { FakeNarrator, FakeSpeaker, heading, learn, play }
 import ./progress { Progress }
 import ./speaker { Speaker }
+import ./wall { Line, lines }
 
 with test_tabs, Speaker = FakeSpeaker {}, Narrator = FakeNarrator {}
 
@@ -95,4 +96,25 @@ test "sideways, the whole poem is in sight after the morning song" {
   wait(1m)
   tab.scroll_by(css(".prompt"), 0.0, 1000.0)
   expect_in_sight(tab, "The whole wall, from its other end")
+}
+
+fn are_apart(boxes: [BoundingBox]) -> Bool {
+  boxes.all(box => boxes.count(other => other.overlaps(box)) == 1)
+}
+
+// The morning song shows each line turned, with nothing to play.
+fn hear_song_until(tab: BrowserTab, line: Line) {
+  tab.tap(css("#key"))
+  expect becomes_true(1m, () => heading(tab) == line.turned)
+  tab.tap("Pause")
+}
+
+test "a turned vulture's tail is clear of the chick beside it" {
+  set_time_limit(120s)
+  tab = open_phone(844, 390)
+  tab.tap("The morning song")
+  for number in [6, 8] {
+    hear_song_until(tab, lines[number - 1])
+    expect are_apart(tab.bounding_boxes(css(".bird")))
+  }
 }
