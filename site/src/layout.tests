@@ -1,6 +1,7 @@
 // What fits where on the screen, which only a real browser can tell.
 import json
 import test_tabs { BoundingBox, BrowserTab, becomes_true, css, open_blank_tab, wait }
+import ./birds { beats_in }
 import ./lessons { lessons }
 import ./narrator { Narrator }
 import ./player { FakeNarrator, FakeSpeaker, heading, learn, play }
@@ -116,5 +117,23 @@ test "a turned vulture's tail is clear of the chick beside it" {
   for number in [6, 8] {
     hear_song_until(tab, lines[number - 1])
     expect are_apart(tab.bounding_boxes(css(".bird")))
+  }
+}
+
+test "a standing bird keeps within its own beats either way round, so it can have any neighbor" {
+  set_time_limit(120s)
+  is_turned = each(false, true)
+  tab = open_phone(844, 390)
+  tab.tap("The morning song")
+  for index, line in lines {
+    if is_turned { hear_song_until(tab, line) } else { tab.tap("Line {index + 1}, passed") }
+
+    // The ground reaches a fifth of a beat past each end of the row.
+    ground = tab.bounding_box(css(".register"))
+    beat = ground.width / (F64(beats_in(line.row)) + 0.4)
+    for i, bird in tab.bounding_boxes(css(".bird")) {
+      left = ground.x + (F64(beats_in(line.row[..i])) + 0.2) * beat
+      expect left < bird.x and bird.x + bird.width < left + F64(line.row[i].bird.width) * beat
+    }
   }
 }
