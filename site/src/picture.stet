@@ -64,7 +64,7 @@ view Register(row: [Glyph], pose: Pose) {
   <g class="register">
     <path class="ground" d="M-20,1 H{x_of(beats) + 20.0}"/>
     for i, note in notes(row, :left) key i {
-      place = perch_of(row, i) + pose.shift
+      place = perch_of(row, i, pose.turn) + pose.shift
       beyond_end = max(-place, place - F64(beats))
       <g
         class="bird"
@@ -147,5 +147,6 @@ view Stars(row: [Glyph], shown: Int) {
 
 fn star_over(row: [Glyph], index: Int) -> (F64, F64) {
   lowest = row.map(glyph => glyph.pitch.semitones).min() else panic("a row has at least one bird")
-  (perch_of(row, index) * beat_width, -196.0 - 4.0 * F64(row[index].pitch.semitones - lowest))
+  turned_perch = perch_of(row, index, 1.0)
+  (turned_perch * beat_width, -196.0 - 4.0 * F64(row[index].pitch.semitones - lowest))
 }

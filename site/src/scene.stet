@@ -156,7 +156,9 @@ fn plays_any(press: Span, notes: [Span], round: Round) -> Bool {
 }
 
 // A bird stands over the beats that it sings, though the vulture needs some of its rest's room too.
-pub fn perch_of(row: [Glyph], index: Int) -> F64 {
+// It steps further into that as it turns, to keep its long tail off its neighbor.
+pub fn perch_of(row: [Glyph], index: Int, turn: F64) -> F64 {
   bird = row[index].bird
-  F64(beats_in(row[..index])) + (if bird == :vulture { 0.75 } else { F64(bird.sung) / 2.0 })
+  offset = if bird == :vulture { 0.75 + 0.3 * turn } else { F64(bird.sung) / 2.0 }
+  F64(beats_in(row[..index])) + offset
 }
