@@ -137,3 +137,19 @@ test "a standing bird keeps within its own beats either way round, so it can hav
     }
   }
 }
+
+// A word's box has room for its ascenders and descenders, so for 11-pixel type it is 12 or more
+// high.
+fn expect_legible_words(tab: BrowserTab) {
+  words = tab.bounding_boxes(css(".word"))
+  for word in words { expect word.height >= 12.0 }
+  for i in 1..words.size {
+    expect words[i].x - (words[i - 1].x + words[i - 1].width) >= 3.0
+  }
+}
+
+test "an upright phone has words that can be read under the longest line" {
+  tab = open_phone(390, 844)
+  tab.tap("Line 8, passed")
+  expect_legible_words(tab)
+}
