@@ -153,3 +153,12 @@ test "an upright phone has words that can be read under the longest line" {
   tab.tap("Line 8, passed")
   expect_legible_words(tab)
 }
+
+test "an upright phone has words that can be read under any line, including the quarry's" {
+  set_time_limit(120s)
+  tab = open_phone(390, 844)
+  for title in List.filled_by(8, i => "Line {i + 1}, passed") + List.filled(20, "The quarry") {
+    tab.tap(title)
+    expect_legible_words(tab)
+  }
+}
