@@ -45,7 +45,8 @@ pub live line = match @stage {
 
 // The song's birds stand turned, but not for the player to follow.
 pub live way_to_play = match @stage {
-  :playing(session) | :paused(session) | :finished(session) if session.kind != :song => session.round.phase.facing
+  :playing(session) | :paused(session) | :finished(session) if session.kind != :song =>
+    session.round.phase.facing
   else => Facing.left
 }
 

@@ -108,7 +108,9 @@ text { fill: var(--soot); font-family: var(--font-heading); text-anchor: middle 
 
 @media (width < 40rem) {
   .wall::after { opacity: 0.4 }
-  .word { font-size: 29px }
+
+  /* These pixels are the picture's. 3% of its span is over 11 real ones on a phone that is 390 wide. */
+  .word { font-size: max(29px, 0.03 * var(--span)); translate: var(--lean) 0.2em }
 }
 
 @media (height < 30rem) and (orientation: landscape) {

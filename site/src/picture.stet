@@ -23,6 +23,7 @@ pub view Wall(line: Line, scene: Scene, has_two_rows: Bool, is_dark: Bool) {
     if is_dark { <p>"The wall is dark. Use your ears."</p> }
     <svg
       viewBox="{-margin} {top} {width + 2.0 * margin} {height}"
+      style.--span="{width + 2.0 * margin}px"
       role="img"
       aria-label="Carved birds, facing {scene.reading.name}: {names}{second_row}"
     >
@@ -99,8 +100,25 @@ fn breadth(turn: F64) -> F64 {
 view Words(line: Line, singer: Int?) {
   for i, word in line.words() key i {
     middle = x_of(beats_in(line.row[..i])) + x_of(line.row[i].bird.sung) / 2.0
-    <text class="word" class.lit={singer == i} x={middle} y="90">{word}</text>
+    <text
+      class="word"
+      class.lit={singer == i}
+      style.--lean="{lean_of(line.row, i)}px"
+      x={middle}
+      y="90"
+    >
+      {word}
+    </text>
   }
+}
+
+// Where words are large, each leans into a vulture's rest, and away from a chick, which has least
+// room.
+fn lean_of(row: [Glyph], index: Int) -> F64 {
+  var lean = x_of(row[index].bird.width - row[index].bird.sung) / 2.0
+  if row.get(index - 1)?.bird == :chick { lean += beat_width / 8.0 }
+  if row.get(index + 1)?.bird == :chick { lean -= beat_width / 8.0 }
+  lean
 }
 
 view Marks(ink: [Ink], playhead: F64?) {
