@@ -152,12 +152,14 @@ pub fn Session.conclude(edit self, earliest: Int) -> Bool {
 
   // It starts on the first beat that leaves a breath after the line, and a whole beat that is still
   // to come for any bell or knock.
+  spec has_verdict_sound = not old @presses(@round.deadline()).is_empty()
   claim if result {
-    has_verdict_sound = not old @presses(@round.deadline()).is_empty()
     soonest = max(was.end(), if has_verdict_sound { earliest + was.pace.beat } else { earliest })
     soonest <= @round.start < soonest + was.pace.beat
   }
 
+  // Each pass that was played gets its bell or knock, on that beat.
+  claim if result { (@verdict_cue() is not none) == has_verdict_sound }
   claim if result and @verdict_cue() is some(cue) {
     cue.at >= earliest and cue.at > was.line_end() and cue.at + was.pace.beat == @round.start
   }
