@@ -1,7 +1,7 @@
 import test_tabs { role, wait }
 import ./player {
-  FakeNarrator, FakeSpeaker, begin_first_line, being_said, learn, next_line_start, open_game,
-  open_game_after, play, wait_to_hear,
+  FakeNarrator, FakeSpeaker, begin_first_line, begin_lesson, being_said, detail, learn,
+  next_line_start, open_game, open_game_after, play, play_presses, wait_to_hear,
 }
 import ./speaker { Speaker }
 
@@ -26,7 +26,7 @@ test "a slip is named each time, and never over the line" {
   tab = begin_first_line()
   for _ in 0..2 {
     play(tab, "x.xx")
-    expect being_said() == "Hold the owl."
+    expect being_said() == "Hold the first."
     wait_to_hear(next_line_start() - 700)
     expect being_said() == ""
   }
@@ -53,4 +53,20 @@ test "a pause is told aloud, with the way to carry on" {
   begin_first_line().press("escape")
   expect being_said().starts_with("Paused.")
   expect being_said().ends_with("Press the key to carry on.")
+}
+
+test "a spoken slip names the same note as the written one" {
+  (note, press, spoken, shown) = each(
+    (2, (1800, 1890), "", "Now the birds sing it your way."),
+    (2, (1600, 1690), "Third was early.", "You were early on the third note, the vulture’s."),
+    (2, (2000, 2090), "Third was late.", "You were late on the third note, the vulture’s."),
+    (0, (0, 300), "Hold the first.", "Hold the first note, the owl’s, for longer."),
+    (1, (900, 1600), "Second too long.", "Let go of the second note, the quail chick’s, sooner."),
+  )
+  var presses = [(0, 700), (900, 990), (1800, 1890), (2250, 2340)]
+  presses[note] = press
+  tab = begin_lesson("Line 3")
+  learn(tab, "xx.xO-")
+  play_presses(tab, 6, presses)
+  expect being_said() == spoken and detail(tab) == shown
 }

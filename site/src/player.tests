@@ -82,6 +82,13 @@ pub fn begin_first_line() -> BrowserTab {
   tab
 }
 
+pub fn begin_lesson(title: Str) -> BrowserTab {
+  tab = open_game()
+  tab.click(title)
+  tab.press("space")
+  tab
+}
+
 // Plays one pass, and waits for its verdict. In `rhythm`, "x" is a tap, "O-" is a hold of two
 // beats, and "." is a rest.
 pub fn play(tab: BrowserTab, rhythm: Str, late: Int = 0, beat: Int = 450) {
@@ -104,6 +111,13 @@ pub fn hold_each(tab: BrowserTab, start: Int, presses: [(Int, Int)]) {
     wait_to_hear(start + to)
     tab.key_up("space")
   }
+}
+
+// Plays one pass through a line that is `beats` long, and waits for its verdict.
+pub fn play_presses(tab: BrowserTab, beats: Int, presses: [(Int, Int)]) {
+  start = next_line_start()
+  hold_each(tab, start, presses)
+  wait_to_hear(start + (beats + 1) * 450)
 }
 
 pub fn learn(tab: BrowserTab, rhythm: Str) {

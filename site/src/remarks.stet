@@ -1,4 +1,5 @@
 // What the guide says about a pass through the line.
+import ./birds { Bird }
 import ./course { lamps_to_light }
 import ./judge { Fault }
 import ./session { Pass }
@@ -12,20 +13,21 @@ pub fn remark_on(pass: Pass, lamps: Int) -> Remark? {
   match pass.verdict {
     :listened => none
     :clean => Remark { shown: "Clean. {lamps_to_light - lamps} more, and the birds will turn." }
-    :slipped(note, fault) =>
-      on_slip("{ordinals[note]} note, the {pass.round.notes()[note].bird.title}’s", fault)
+    :slipped(note, fault) => on_slip(ordinals[note], pass.round.notes()[note].bird, fault)
     :extra(note) if is_in_rest(pass, note) => on_rest(pass)
     :extra(_) => Remark { shown: "That was a press too many.", spoken: "Too many." }
   }
 }
 
-fn on_slip(note: Str, fault: Fault) -> Remark {
+fn on_slip(ordinal: Str, bird: Bird, fault: Fault) -> Remark {
+  note = "{ordinal} note, the {bird.title}’s"
+  capitalized = "{ordinal[..1].upper_ascii()}{ordinal[1..]}"
   match fault {
-    :missed => Remark { shown: "You missed the {note}.", spoken: "Missed one." }
-    :early => Remark { shown: "You were early on the {note}.", spoken: "Early." }
-    :late => Remark { shown: "You were late on the {note}.", spoken: "Late." }
-    :cut_short => Remark { shown: "Hold the {note}, for longer.", spoken: "Hold the owl." }
-    :held_on => Remark { shown: "Let go of the {note}, sooner.", spoken: "Too long." }
+    :missed => Remark { shown: "You missed the {note}.", spoken: "Missed the {ordinal}." }
+    :early => Remark { shown: "You were early on the {note}.", spoken: "{capitalized} was early." }
+    :late => Remark { shown: "You were late on the {note}.", spoken: "{capitalized} was late." }
+    :cut_short => Remark { shown: "Hold the {note}, for longer.", spoken: "Hold the {ordinal}." }
+    :held_on => Remark { shown: "Let go of the {note}, sooner.", spoken: "{capitalized} too long." }
   }
 }
 

@@ -39,12 +39,12 @@ test "a clean pass says how many are left, and listening gets no remark" {
 }
 
 test "each kind of slip has its own spoken words" {
-  expect remark_after(:along, [(-200, -100)])?.spoken == "Early."
-  expect remark_after(:along, [(200, 280)])?.spoken == "Late."
-  expect remark_after(:along, [(0, 80)])?.spoken == "Missed one."
-  expect remark_after(:along, [(0, 700)])?.spoken == "Too long."
+  expect remark_after(:along, [(-200, -100)])?.spoken == "First was early."
+  expect remark_after(:along, [(200, 280)])?.spoken == "First was late."
+  expect remark_after(:along, [(0, 80)])?.spoken == "Missed the second."
+  expect remark_after(:along, [(0, 700)])?.spoken == "First too long."
   expect remark_after(:along, [(0, 80), (100, 140)])?.spoken == "Too many."
   expect remark_after(:along, [(0, 80), (450, 500), (900, 950)])?.spoken == "Mind the rest."
-  expect remark_after(:backward, [(0, 80)])?.spoken == "Hold the owl."
+  expect remark_after(:backward, [(0, 80)])?.spoken == "Hold the first."
   expect remark_after(:backward, [(0, 700), (900, 950), (1350, 1400)])?.spoken == "Rest, then rasp."
 }

@@ -105,7 +105,7 @@ test "a pass gets a bell and a lamp only if its holds are longer than its taps" 
   } else {
     expect verdicts == [:knock] and tab.count(css(".flame")) == 0
     expect detail(tab) == "Hold the fourth note, the owl’s, for longer."
-    expect being_said() == "Hold the owl."
+    expect being_said() == "Hold the fourth."
   }
 }
 
