@@ -1,7 +1,8 @@
 // What the guide says about a pass through the line.
 import ./birds { Bird }
 import ./course { lamps_to_light }
-import ./judge { Fault }
+import ./judge { Fault, verdict_on }
+import ./round { Round }
 import ./session { Pass }
 
 // `spoken` is short enough to fit between two passes.
@@ -10,6 +11,13 @@ pub data Remark { shown: Text, spoken: Text = "" }
 const ordinals = ["first", "second", "third", "fourth", "fifth", "sixth", "seventh", "eighth"]
 
 pub fn remark_on(pass: Pass, lamps: Int) -> Remark? {
+  if was_forward(pass) {
+    return Remark {
+      shown: "That was forward. Begin from the other end.",
+      spoken: "That was forward.",
+    }
+  }
+
   match pass.verdict {
     :listened => none
     :clean => Remark { shown: "Clean. {lamps_to_light - lamps} more, and the birds will turn." }
@@ -17,6 +25,12 @@ pub fn remark_on(pass: Pass, lamps: Int) -> Remark? {
     :extra(note) if is_in_rest(pass, note) => on_rest(pass)
     :extra(_) => Remark { shown: "That was a press too many.", spoken: "Too many." }
   }
+}
+
+// Whether a backward try would have been clean if the birds hadn't turned.
+fn was_forward(pass: Pass) -> Bool {
+  along = Round { ..pass.round, phase: :along }
+  pass.round.phase == :backward and verdict_on(pass.presses, along.targets(), along.pace) == :clean
 }
 
 fn on_slip(ordinal: Str, bird: Bird, fault: Fault) -> Remark {
