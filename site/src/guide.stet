@@ -71,11 +71,7 @@ fn ending(lesson: Lesson) -> Prompt {
 
 fn after_a_walk(session: Session) -> Prompt {
   match session.round.phase {
-    :along => Prompt {
-      heading: "The birds turn back",
-      detail: "{latest_remark(session)?.shown else ""} Play it their way once more.".trim(),
-      spoken: "They turn back. Play along.",
-    }
+    :along => turning_back(session)
     :duet => Prompt {
       heading: "One row turns round",
       detail: "After four claps, play the line forward. The lower row plays your last pass backward.",
@@ -91,6 +87,15 @@ fn after_a_walk(session: Session) -> Prompt {
         "Backward."
       },
     }
+  }
+}
+
+fn turning_back(session: Session) -> Prompt {
+  remark = latest_remark(session) else Remark { shown: "" }
+  Prompt {
+    heading: "The birds turn back",
+    detail: "{remark.shown} Play it their way once more.".trim(),
+    spoken: "{remark.spoken} They turn back. Play along.".trim(),
   }
 }
 

@@ -1,6 +1,6 @@
 import test_tabs { role, wait }
 import ./player {
-  FakeNarrator, FakeSpeaker, begin_first_line, begin_lesson, being_said, detail, learn,
+  FakeNarrator, FakeSpeaker, begin_first_line, begin_lesson, being_said, cues, detail, learn,
   next_line_start, open_game, open_game_after, play, play_presses, wait_to_hear,
 }
 import ./speaker { Speaker }
@@ -69,4 +69,27 @@ test "a spoken slip names the same note as the written one" {
   learn(tab, "xx.xO-")
   play_presses(tab, 6, presses)
   expect being_said() == spoken and detail(tab) == shown
+}
+
+test "a try that was played forward is a miss, and is told so even as the birds turn back" {
+  tab = begin_lesson("Line 3")
+  learn(tab, "xx.xO-")
+  for i, words in ["That was forward.", "That was forward. They turn back. Play along."] {
+    play_presses(tab, 6, [(0, 90), (450, 540), (1350, 1440), (1800, 2500)])
+    expect cues(sound => sound == :knock).size == i + 1 and being_said() == words
+    expect detail(tab).starts_with("That was forward. Begin from the other end.")
+  }
+}
+
+test "a duet's last slip is said before its row turns back, and not over the line" {
+  tab = open_game_after(["line-5"])
+  tab.set_frame_rate(10)
+  tab.click("Duet on line 5")
+  tab.press("space")
+  learn(tab, "O-O-x.xx")
+  for _ in 0..2 { play(tab, "O-O-xxxx") }
+
+  expect being_said() == "Mind the rest. They turn back. Play along."
+  wait_to_hear(next_line_start() - 700)
+  expect being_said() == ""
 }
