@@ -1,6 +1,6 @@
 // Carves new lines at random, for a player who wants more than the wall has.
 import random { Rng }
-import ./birds { Bird, Facing, Glyph, Pitch, notes }
+import ./birds { Bird, Glyph, Pitch, is_worth_turning, notes }
 import ./wall { Line }
 
 const fewest_birds = 4
@@ -21,7 +21,7 @@ pub fn fresh_line(seed: Int) -> Line {
     row = random_row(edit rng)
 
     // There would be nothing to do if the rhythm were the same from both ends.
-    if starts(row, :left) != starts(row, :right) {
+    if is_worth_turning(row) {
       return Line { row, as_carved: calls(row), turned: calls(row.reversed()) }
     }
   }
@@ -38,7 +38,5 @@ fn random_row(edit rng: Rng) -> List<Glyph> {
 
   row
 }
-
-fn starts(row: [Glyph], facing: Facing) -> List<Int> { notes(row, facing).map(note => note.start) }
 
 fn calls(row: [Glyph]) -> Text { "{row.map(glyph => call_of(glyph.bird)).join(" ")}." }
