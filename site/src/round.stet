@@ -1,6 +1,6 @@
 // One pass through a line, laid out in time: the birds' walk if they turn, a count of four, the
 // line itself, and a breath. Times are milliseconds on the clock by which sounds are played.
-import ./birds { Note, Row, beats_in, notes }
+import ./birds { Glyph, Note, Row, beats_in, notes }
 import ./course { Phase }
 import ./judge { Pace, Span, verdict_on }
 
@@ -8,9 +8,11 @@ pub const walk_beats = 8
 pub const count_beats = 4
 const breath_beats = 2
 
+// `row` has the birds that take part. If they are a piece of a line, those to their left are `silent`.
 // `recording` is the latest pass that was played along with the birds, which a duet runs backward.
 pub data Round {
   row: Row,
+  silent: List<Glyph> = [],
   pace: Pace,
   previous: Phase,
   phase: Phase,
@@ -32,6 +34,9 @@ pub fn Round.line_start(self) -> Int {
 }
 
 pub fn Round.line_length(self) -> Int { beats_in(@row) * @pace.beat }
+
+// How long the silent birds would have taken, which is how far along the wall the others stand.
+pub fn Round.silent_length(self) -> Int { beats_in(@silent) * @pace.beat }
 
 pub fn Round.line_end(self) -> Int { @line_start() + @line_length() }
 

@@ -100,12 +100,12 @@ fn lower_row(round: Round, heard: Int) -> LowerRow {
 
 fn singer_at(round: Round, time: Int) -> Int? {
   note = try round.targets().find_where(span => span.from <= time < span.to)
-  if round.phase.facing == :left { note } else { round.row.size - 1 - note }
+  round.silent.size + (if round.phase.facing == :left { note } else { round.row.size - 1 - note })
 }
 
 fn place_of(round: Round, time: Int) -> F64 {
   from_left = if round.phase.facing == :left { time } else { round.line_length() - time }
-  F64(from_left) / F64(round.pace.beat)
+  F64(round.silent_length() + from_left) / F64(round.pace.beat)
 }
 
 // The birds go the way that they faced until only the last is in sight, turn there, and come back.
@@ -119,7 +119,7 @@ fn walking(round: Round, heard: Int) -> Pose {
   beats_left = F64(walk_beats) - beat
   away = min(min(beat, beats_left) / marching_beats, 1.0)
   turned = ((beat - marching_beats) / (F64(walk_beats) - 2.0 * marching_beats)).clamp(0.0, 1.0)
-  distance = away * F64(beats_in(round.row) - 1)
+  distance = away * F64(beats_in(round.silent) + beats_in(round.row) - 1)
   stride = 2.0 * ((2.0 * beat + 0.5) % 2.0 - 1.0).abs() - 1.0
   if round.phase.facing == :right {
     Pose { turn: turned, shift: -distance, stride }

@@ -23,3 +23,15 @@ test "no bird sings in a rest, and a turned row sings from the right" {
   round = Round { row: lines[2].row, pace: :steady, previous: :backward, phase: :answer, start: 0 }
   expect [0, 1, 2, 3, 4, 5].map(beat => singer_at(round, beat * 450)) == [3, 3, 2, none, 1, 0]
 }
+
+test "a piece's birds sing, are marked and walk where they do in the whole line" {
+  row = lines[2].row
+  whole = Round { row, pace: :steady, previous: :backward, phase: :along, start: 0 }
+  piece = Round { ..whole, row: row[2..], silent: row[..2] }
+  expect [0, 1, 2, 3].map(beat => singer_at(piece, beat * 450)) == [2, 3, 3, none]
+  expect [0, 900].map(time => place_of(piece, time)) == [3.0, 5.0]
+  expect [0, 900].map(time => place_of(Round { ..piece, phase: :backward }, time)) == [6.0, 4.0]
+  for beat in 0..=8 {
+    expect walking(piece, beat * 450) == walking(whole, beat * 450)
+  }
+}

@@ -59,3 +59,12 @@ test "a duet's chorus has the birds going forward and the flute going backward" 
   expect heard(:duet, :chorus, sound => sound is :flute(_)).map(cue => cue.at)
     == [0, 900, 1800, 2250]
 }
+
+test "a piece sounds like a line of its length, but its birds are heard from their usual places" {
+  row = lines[2].row
+  alone = Round { row: row[2..], pace: :steady, previous: :backward, phase: :along, start: 0 }
+  piece = cues_for(Round { ..alone, silent: row[..2] })
+  expect piece.map(cue => Cue { ..cue, pan: 0 })
+    == cues_for(alone).map(cue => Cue { ..cue, pan: 0 })
+  expect piece.filter(cue => cue.sound is :song(_, _)).map(cue => cue.pan) == [11, 46]
+}
