@@ -17,14 +17,25 @@ pub table Phase | facing: Facing | has_turned: Bool | is_played: Bool {
   chorus        | :left          | true             | false
 }
 
-// Each clean pass with the birds lights a lamp. `misses` counts the tries since they turned.
-pub data Standing { phase: Phase = :along, lamps: Int = 0, misses: Int = 0 }
+// Each clean pass with the birds lights a lamp. `misses` counts the tries since they turned. Once
+// pieces have begun, `piece` says which is being played, where the shortest is 0.
+pub data Standing {
+  phase: Phase = :along,
+  lamps: Int = 0,
+  misses: Int = 0,
+  has_turned_back: Bool = false,
+  piece: Int? = none,
+}
 
 // Where the player stands after a pass through the line, or none if the lesson is over.
-pub fn Standing.after(self, kind: Kind, is_clean: Bool) -> Standing? {
-  // Only playing the line backward makes the birds sing it that way, and only that brings the
+// `last_piece` is the one that is the whole line.
+pub fn Standing.after(self, kind: Kind, last_piece: Int, is_clean: Bool) -> Standing? {
+  spec is_whole_line = (@piece else last_piece) >= last_piece
+  spec turns_back = @phase.has_turned and result?.phase == :along
+
+  // Only playing the whole line backward makes the birds sing it that way, and only that brings the
   // melody.
-  claim (result?.phase == :answer) == (@phase == :backward and is_clean)
+  claim (result?.phase == :answer) == (@phase == :backward and is_clean and is_whole_line)
   claim (result?.phase == :melody) == (@phase == :answer)
   claim (result?.phase == :chorus) == (@phase == :duet and is_clean)
   claim (result is none) == (@phase is :melody | :chorus)
@@ -50,12 +61,30 @@ pub fn Standing.after(self, kind: Kind, is_clean: Bool) -> Standing? {
       }
   }
 
+  // So does a clean try at a piece that isn't the whole line.
+  claim if @phase == :backward and is_clean and not is_whole_line {
+    turns_back and result?.lamps == 2
+  }
+
+  // Pieces begin as they turn back for the second time. From then on, a clean try leads to the next
+  // piece, and two misses to the one before. Nothing else changes the piece.
+  claim if result is some(next) { next.has_turned_back == (@has_turned_back or turns_back) }
+  claim if result is some(next) {
+    match @piece {
+      _ if not turns_back => next.piece == @piece
+      none => next.piece == if @has_turned_back { some(0) } else { none }
+      some(piece) => next.piece is some(new)
+        and new == if is_clean { piece + 1 } else { max(piece - 1, 0) }
+    }
+  }
+
   match @phase {
     :along if not is_clean => self
-    :along if @lamps + 1 < lamps_to_light => Standing { lamps: @lamps + 1 }
-    :along if kind == :duet => Standing { phase: :duet, lamps: lamps_to_light }
-    :along => Standing { phase: :backward, lamps: lamps_to_light }
+    :along if @lamps + 1 < lamps_to_light => Standing { ..self, lamps: @lamps + 1, misses: 0 }
+    :along if kind == :duet => @turned(:duet)
+    :along => @turned(:backward)
     :backward | :duet if not is_clean => @after_miss()
+    :backward if @piece is some(piece) and piece < last_piece => turned_back(piece + 1)
     :backward => Standing { ..self, phase: :answer }
     :duet => Standing { ..self, phase: :chorus }
     :answer => Standing { ..self, phase: :melody }
@@ -63,8 +92,22 @@ pub fn Standing.after(self, kind: Kind, is_clean: Bool) -> Standing? {
   }
 }
 
-// Someone who has lost the line hears it again, and one clean pass turns the birds once more.
+fn Standing.turned(self, phase: Phase) -> Standing {
+  Standing { ..self, phase, lamps: lamps_to_light, misses: 0 }
+}
+
+// Someone who has lost the line hears it again, and someone who loses it once more hears less of
+// it.
 fn Standing.after_miss(self) -> Standing {
   if @misses + 1 < tries_per_turn { return Standing { ..self, misses: @misses + 1 } }
-  Standing { phase: :along, lamps: lamps_to_light - 1 }
+  match @piece {
+    some(piece) => turned_back(max(piece - 1, 0))
+    none if @has_turned_back => turned_back(0)
+    none => turned_back(none)
+  }
+}
+
+// One clean pass will turn the birds once more.
+fn turned_back(piece: Int?) -> Standing {
+  Standing { phase: :along, lamps: lamps_to_light - 1, has_turned_back: true, piece }
 }

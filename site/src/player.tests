@@ -124,6 +124,18 @@ pub fn learn(tab: BrowserTab, rhythm: Str) {
   for _ in 0..3 { play(tab, rhythm) }
 }
 
+pub fn sit_out(tab: BrowserTab, rhythm: Str) { play(tab, ".".repeat(rhythm.size)) }
+
+// Three clean passes, two misses, one clean pass and two more misses. All but the last are sat out.
+pub fn get_stuck(tab: BrowserTab, rhythm: Str, last_try: Str = "") {
+  learn(tab, rhythm)
+  for _ in 0..2 { sit_out(tab, rhythm) }
+
+  play(tab, rhythm)
+  sit_out(tab, rhythm)
+  play(tab, last_try.pad_end(rhythm.size, '.'))
+}
+
 pub fn heading(tab: BrowserTab) -> Text { tab.texts(css(".prompt h2")).join("") }
 
 pub fn detail(tab: BrowserTab) -> Text { tab.texts(css(".prompt p")).join("") }

@@ -20,6 +20,7 @@ pub fn remark_on(pass: Pass, lamps: Int) -> Remark? {
 
   match pass.verdict {
     :listened => none
+    :clean if pass.round.phase == :backward => Remark { shown: "Good.", spoken: "Good." }
     :clean => Remark { shown: "Clean. {lamps_to_light - lamps} more, and the birds will turn." }
     :slipped(note, fault) => on_slip(ordinals[note], pass.round.notes()[note].bird, fault)
     :extra(note) if is_in_rest(pass, note) => on_rest(pass)

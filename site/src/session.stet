@@ -1,9 +1,10 @@
 // A lesson that is being played. It collects the player's presses, and moves from round to round.
 // Each press is timed by the moment of the music that was reaching the player's ears.
-import ./birds { Pitch, beats_in, is_rest }
+import ./birds { Pitch, beats_in, is_rest, is_worth_turning }
 import ./course { Kind, Phase, Standing, lamps_to_light }
 import ./cue { Cue, Sound }
 import ./judge { Pace, Span, Verdict, verdict_on }
+import ./pieces { last_birds, piece_sizes }
 import ./round { Round }
 import ./score { cues_for }
 import ./wall { Line, lines }
@@ -11,26 +12,46 @@ import ./wall { Line, lines }
 // A round that has been played and judged.
 pub data Pass { round: Round, presses: List<Span>, verdict: Verdict }
 
+// `pieces` has the number of birds in each piece. A lesson that isn't taught in pieces has just
+// one, which is the whole line.
 pub type Session {
   pub readonly kind: Kind,
   pub readonly line: Line,
+  pub readonly pieces: List<Int>,
   pub readonly round: Round,
   pub readonly standing: Standing = Standing {},
   pub readonly last_pass: Pass? = none,
   released: List<Span> = [],
   held_since: Int? = none,
 }
-  claim @round.phase == @standing.phase and @round.row == @line.row
+  claim @round.phase == @standing.phase
+  // What is played is always the line's own last birds, and as many as the piece has.
+  claim @round.silent + @round.row == @line.row
+  claim match @standing.piece {
+    some(piece) => @pieces.get(piece) == @round.row.size
+    none => @round.row == @line.row
+  }
+  claim @pieces.last() == @line.row.size
+  claim every i in 0..@pieces.size - 1 {
+    2 <= @pieces[i] < @line.row.size and is_worth_turning(last_birds(@line.row, @pieces[i]))
+  }
+  // A duet, the song, the birds' answer and the melody always have the whole line.
+  claim @kind is :solo | :quarry or @pieces.size == 1
+  claim @round.phase is :along | :backward or @round.row == @line.row
   claim if @round.phase is :duet | :chorus { @kind == :duet }
   claim if @round.phase == :duet { @round.recording.size == @line.row.size }
 
 pub fn Session.new(kind: Kind, line: Line, pace: Pace, start: Int) -> Session {
   claim kind == :song or result.round.phase == :along
+  claim kind == :song
+    or result.standing
+      == Standing { phase: :along, lamps: 0, misses: 0, has_turned_back: false, piece: none }
 
   phase: Phase = if kind == :song { :melody } else { :along }
   Session {
     kind,
     line,
+    pieces: if kind is :solo | :quarry { piece_sizes(line.row) } else { [line.row.size] },
     round: Round { row: line.row, pace, previous: phase, phase, start },
     standing: Standing { phase, lamps: if kind == :song { lamps_to_light } else { 0 } },
   }
@@ -124,11 +145,13 @@ pub fn Session.conclude(edit self, earliest: Int) -> Bool {
   claim @held_since == old @held_since
 
   // Only a clean pass counts as one, so a try that is sat out is a miss.
-  claim (old @standing).after(old @kind, is_clean) == if result { some(@standing) } else { none }
+  claim (old @standing).after(old @kind, old @pieces.size - 1, is_clean)
+    == if result { some(@standing) } else { none }
 
-  // The birds sing a line turned just after the player has played it backward without a slip.
+  // The birds sing a line turned just after the player has played all of it backward without a
+  // slip.
   claim if result {
-    (@round.phase == :answer) == (was.phase == :backward and is_clean)
+    (@round.phase == :answer) == (was.phase == :backward and is_clean and was.row == @line.row)
   }
 
   claim if result { (@round.phase == :melody) == (was.phase == :answer) }
@@ -142,10 +165,15 @@ pub fn Session.conclude(edit self, earliest: Int) -> Bool {
 
   claim if result { @round.start >= earliest }
 
-  // The next round is on the same line, and keeps this one's pulse.
+  // The next round is on the same line, and has the same birds unless it begins with their walk
+  // back.
+  claim @line == old @line and @pieces == old @pieces
+  claim @round.row == was.row
+    or (was.phase == :backward and @round.phase == :along and @round.has_walk())
+
+  // It keeps this one's pulse.
   claim if result {
-    @round.row == was.row
-      and @round.pace == was.pace
+    @round.pace == was.pace
       and @round.start >= was.end()
       and (@round.start - was.start) % was.pace.beat == 0
   }
@@ -172,17 +200,21 @@ pub fn Session.conclude(edit self, earliest: Int) -> Bool {
 
   presses = @presses(@round.deadline())
   verdict = verdict_on(presses, @round.targets(), @round.pace)
-  next = @standing.after(@kind, verdict == :clean) else return false
+  next = @standing.after(@kind, @pieces.size - 1, verdict == :clean) else return false
   verdict_length = if verdict == :listened { 0 } else { @round.pace.beat }
   var round = @round.followed_by(next.phase, earliest + verdict_length)
   if @round.phase == :along { round.recording = presses }
+  if next.piece is some(piece) {
+    round.row = last_birds(@line.row, @pieces[piece])
+    round.silent = @line.row[..@line.row.size - @pieces[piece]]
+  }
+
   self = Session {
-    kind: @kind,
-    line: @line,
+    ..self,
     round,
     standing: next,
     last_pass: Pass { round: @round, presses, verdict },
-    held_since: @held_since,
+    released: [],
   }
 
   true
@@ -204,7 +236,7 @@ pub fn Session.verdict_sound(self) -> Sound? {
   pass = try @last_pass
   match pass.verdict {
     :listened => none
-    :clean => :bell(@standing.lamps + (if pass.round.phase == :along { 0 } else { 1 }))
+    :clean => :bell(if pass.round.phase == :along { @standing.lamps } else { lamps_to_light + 1 })
     :slipped(_, _) | :extra(_) => :knock
   }
 }
@@ -223,6 +255,18 @@ pub proof fn a_verdict_never_covers_a_signal(session: Session, verdict: Cue) {
       cue.at >= verdict.at + session.round.pace.beat
     }
   }
+}
+
+// No way of playing a piece passes both forward and backward. For the whole line, that depends on
+// how it was carved.
+pub proof fn a_piece_never_passes_forward(session: Session, presses: [Span]) {
+  spec round = session.round
+
+  require round.phase == :backward
+  require round.row != session.line.row or is_worth_turning(session.line.row)
+
+  claim verdict_on(presses, round.targets(), round.pace) != :clean
+    or verdict_on(presses, Round { ..round, phase: :along }.targets(), round.pace) != :clean
 }
 
 // A press breaks a rest if it covers the rest's middle, or if it begins anywhere in the rest and

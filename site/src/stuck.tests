@@ -1,0 +1,174 @@
+// How the page teaches a line in pieces to someone who is stuck.
+import test_tabs { BrowserTab, css, wait }
+import ./birds { Bird, Glyph }
+import ./cue { Cue, Sound }
+import ./narrator { Narrator }
+import ./pieces { piece_sizes }
+import ./player {
+  FakeNarrator, FakeSpeaker, begin_lesson, being_said, cues, get_stuck, heading, learn,
+  next_line_start, play, play_presses, sit_out,
+}
+import ./speaker { Speaker }
+import ./wall { lines }
+
+with test_tabs, Speaker = FakeSpeaker {}, Narrator = FakeNarrator {}
+
+// The eighth line, and two of its pieces.
+const all_eight = "O-xx.xxO-x.x"
+const last_five = "xxO-x.x"
+const last_three = "O-x.x"
+
+fn backward(rhythm: Str) -> Text { rhythm.bytes.reversed().utf8_lossy().replace("-O", "O-") }
+
+// What has been cued since the latest footsteps began.
+fn since_the_walk(is_wanted: fn(Sound) -> Bool) -> List<Cue> {
+  steps = cues(sound => sound is :step(_))
+  cues(is_wanted).filter(cue => cue.at >= steps[steps.size - 8].at)
+}
+
+fn birds_singing() -> Int {
+  start = next_line_start()
+  cues(sound => sound is :song(_, _)).count(cue => cue.at >= start)
+}
+
+fn lamps_lit(tab: BrowserTab) -> Int { tab.count(css(".flame")) }
+
+fn stuck_on_line_eight() -> BrowserTab {
+  tab = begin_lesson("Line 8")
+  get_stuck(tab, all_eight, last_try: "x.x..xx.xxO-")
+  tab
+}
+
+test "each line is built up through its pieces, and only the whole of it is sung turned" {
+  set_time_limit(120s)
+  (number, spelled) = each(
+    (1, "O-xx"),
+    (2, "O-x xxO-x O-xxO-x"),
+    (3, "xO- xx.xO-"),
+    (4, "xO- xxxO- O-x.xxxO-"),
+    (5, "x.xx O-O-x.xx"),
+    (6, "xx. O-xxx. xxO-xxx. O-xxO-xxx."),
+    (7, "xO- xO-x.xO- x.xO-x.xO-"),
+    (8, "O-x.x xxO-x.x xx.xxO-x.x O-xx.xxO-x.x"),
+  )
+  tab = begin_lesson("Line {number}")
+  rhythms = spelled.words().list()
+  get_stuck(tab, rhythms[rhythms.size - 1])
+  for rhythm in rhythms {
+    expect birds_singing() == rhythm.bytes.count(sign => sign is 'O' | 'x') and lamps_lit(tab) == 2
+    play(tab, rhythm)
+    expect birds_singing() == 0 and cues(sound => sound is :flute(_) | :harp(_)).is_empty()
+    expect tab.count(css("nav .passed")) == 0
+    play(tab, backward(rhythm))
+  }
+
+  wait(15s)
+  turned = lines[number - 1].row.reversed()
+  expect since_the_walk(sound => sound is :song(_, _) | :flute(_)).map(cue => cue.sound)
+    == turned.map(glyph => Sound.song(glyph.bird, glyph.pitch))
+      + turned.map(glyph => Sound.flute(glyph.pitch))
+  expect heading(tab) == "You turned it" and tab.count(css("nav .passed")) == 1
+}
+
+table bird_of(call: Str) -> (Bird, Str) {
+  "hoo" => (:owl, "O-")
+  "pip" => (:chick, "x")
+  else  => (:vulture, "x.")
+}
+
+test "a line from the quarry is built up through its pieces too" {
+  tab = begin_lesson("The quarry")
+  calls = tab.texts(css(".word"))
+  rhythms = calls.map(call => "{bird_of(call).1}")
+  sizes = piece_sizes(calls.map(call => Glyph { bird: bird_of(call).0, pitch: :do }))
+  get_stuck(tab, rhythms.join(""))
+  for size in sizes {
+    expect birds_singing() == size
+    rhythm = rhythms[calls.size - size..].join("")
+    play(tab, rhythm)
+    play(tab, backward(rhythm))
+  }
+
+  expect sizes.size > 1 and heading(tab) == "That’s it"
+}
+
+test "the shortest piece has the whole warning, and listening or slipping costs nothing" {
+  tab = stuck_on_line_eight()
+  start = next_line_start()
+  expect cues(sound => sound == :knock).map(cue => cue.at) == [start - 13 * 450]
+  expect since_the_walk(sound => sound is :step(_) | :clap(_) | :pulse).map(cue => cue.at - start)
+    == List.filled_by(8 + 4 + 5, i => (i - 12) * 450)
+  expect since_the_walk(sound => sound is :song(_, _)).map(cue => (cue.sound, cue.at - start))
+    == [(:song(:owl, :high_do), 0), (:song(:vulture, :sol), 900), (:song(:chick, :mi), 1800)]
+  expect since_the_walk(sound => sound is :song(_, _)).map(cue => cue.pan)
+    == cues(sound => sound is :song(_, _))[5..8].map(cue => cue.pan)
+  for rhythm in [".....", "O-xxx", "x...."] {
+    play(tab, rhythm)
+    expect heading(tab) == "Play along" and birds_singing() == 3 and lamps_lit(tab) == 2
+  }
+}
+
+test "a clean try at a piece gets its bell and the next piece, and unlocks nothing" {
+  tab = stuck_on_line_eight()
+  play_presses(tab, 5, [(0, 700), (900, 990), (1800, 1890)])
+  expect since_the_walk(sound => sound is :step(_) | :stamp(_)).size == 12
+  start = next_line_start()
+  play_presses(tab, 5, [(0, 90), (900, 990), (1350, 2100)])
+  [bell, step, ..] = cues(_ => true).filter(cue => cue.at >= start + 2250) else panic("no bell")
+  expect bell.sound == :bell(4) and step.sound == :step(7) and step.at == bell.at + 450
+  expect cues(sound => sound is :song(_, _)).count(cue => cue.at >= start) == 5
+  expect birds_singing() == 5 and cues(_ => true).all(cue => (cue.at - start) % 450 == 0)
+  expect tab.is_visible("Duet on line 8, locked")
+
+  // A fake speaker can't be hushed by a page that is unloading, so this pauses first.
+  tab.press("escape")
+  tab.reload()
+  expect tab.is_visible("Duet on line 8, locked") and tab.stored(:local, "progress") is none
+}
+
+test "a pause keeps the piece, the lamps and the misses, and two misses lead to the piece before" {
+  tab = stuck_on_line_eight()
+  play(tab, last_three)
+  play(tab, backward(last_three))
+  play(tab, last_five)
+  sit_out(tab, last_five)
+  wait(3s)
+  tab.press("escape")
+  wait(1m)
+  tab.press("space")
+  start = next_line_start()
+  expect heading(tab) == "Once more, backward" and lamps_lit(tab) == 3
+  expect cues(sound => sound == :pulse).count(cue => cue.at >= start) == 7
+  expect tab.is_visible("Rest, then tap")
+  sit_out(tab, last_five)
+  expect birds_singing() == 3
+  for _ in 0..3 { play(tab, last_three) }
+
+  expect heading(tab) == "The birds turn back" and birds_singing() == 3
+}
+
+test "opening a lesson forgets the piece, the lamps and how often the birds turned back" {
+  tab = stuck_on_line_eight()
+  tab.click("Line 8")
+  wait(1m)
+  tab.press("space")
+  expect birds_singing() == 8 and lamps_lit(tab) == 0
+  learn(tab, all_eight)
+  for _ in 0..2 { sit_out(tab, all_eight) }
+
+  expect heading(tab) == "The birds turn back" and birds_singing() == 8
+}
+
+test "a try at a piece is remarked on as if the piece were the line" {
+  (presses, words) = each(
+    ([(0, 90), (450, 1200)].list(), "That was forward."),
+    ([(0, 700), (900, 990), (1350, 1440)].list(), "Too many."),
+  )
+  tab = begin_lesson("Line 3")
+  get_stuck(tab, "xx.xO-")
+  play(tab, "xx.")
+  expect being_said() == "Hold the second."
+  play(tab, "xO-")
+  play_presses(tab, 3, presses)
+  expect being_said() == words and heading(tab) == "Once more, backward"
+}
