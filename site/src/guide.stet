@@ -41,6 +41,15 @@ pub fn may_speak(stage: Stage, heard: Int) -> Bool {
   heard < session.round.line_start() - 2 * session.round.pace.beat
 }
 
+const numbers = ["one", "two", "three", "four", "five", "six", "seven"]
+
+// There is nothing to name until pieces have begun, or if the whole line is the only one.
+pub fn piece_name(session: Session) -> Text? {
+  if session.standing.piece is none or session.pieces.size == 1 { return none }
+  if session.round.silent.is_empty() { return "The whole line" }
+  "Last {numbers[session.round.row.size - 1]} birds"
+}
+
 fn waiting(heading: Str, detail: Str, key_does: Str) -> Prompt {
   Prompt {
     heading,
@@ -92,10 +101,11 @@ fn after_a_walk(session: Session) -> Prompt {
 
 fn turning_back(session: Session) -> Prompt {
   remark = latest_remark(session) else Remark { shown: "" }
+  news = piece_name(session) else "They turn back"
   Prompt {
     heading: "The birds turn back",
     detail: "{remark.shown} Play it their way once more.".trim(),
-    spoken: "{remark.spoken} They turn back. Play along.".trim(),
+    spoken: "{remark.spoken} {news}. Play along.".trim(),
   }
 }
 

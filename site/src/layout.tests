@@ -4,7 +4,7 @@ import test_tabs { BoundingBox, BrowserTab, becomes_true, css, open_blank_tab, w
 import ./birds { beats_in }
 import ./lessons { lessons }
 import ./narrator { Narrator }
-import ./player { FakeNarrator, FakeSpeaker, heading, learn, play }
+import ./player { FakeNarrator, FakeSpeaker, get_stuck, heading, learn, play }
 import ./progress { Progress }
 import ./speaker { Speaker }
 import ./wall { Line, lines }
@@ -27,7 +27,7 @@ fn open_phone(width: Int, height: Int) -> BrowserTab {
 
 fn expect_in_sight(tab: BrowserTab, stage: Str, width: Int = 844, height: Int = 390) {
   expect heading(tab) == stage
-  for part in [".register, .poem li", ".lamps", ".prompt h2", ".prompt p", ".tools button"] {
+  for part in [".register, .poem li, .piece", ".lamps", ".prompt h2, .prompt p", ".tools button"] {
     for box in tab.bounding_boxes(css(part)) {
       expect 0.0 <= box.x <= F64(width) - box.width and 0.0 <= box.y <= F64(height) - box.height
     }
@@ -86,6 +86,21 @@ test "sideways, a line is in sight as it turns, turns back and ends, though it w
   for stage in ["That’s it", "The hidden melody", "You turned it"] {
     expect_in_sight(tab, stage)
     wait(4s)
+  }
+}
+
+test "a phone shows a piece's name with the rest of the game, clear of the birds" {
+  set_time_limit(120s)
+  tab = open_phone(844, 390)
+  tab.tap("Line 8, passed")
+  tab.tap(css("#key"))
+  tab.set_frame_rate(10)
+  get_stuck(tab, "O-xx.xxO-x.x", last_try: "x.x..xx.xxO-")
+  for (width, height) in [(844, 390), (667, 320), (390, 844)] {
+    tab.resize(width, height)
+    expect_in_sight(tab, "The birds turn back", width, height)
+    expect tab.is_visible("Last three birds")
+    expect not tab.bounding_box(css(".piece")).overlaps(tab.bounding_box(css(".register")))
   }
 }
 

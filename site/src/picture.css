@@ -9,6 +9,7 @@
   );
 
   position: relative;
+  isolation: isolate;
   padding-block: 14px;
   overflow: hidden;
   background:
@@ -56,6 +57,24 @@ svg {
 
 /* A shadow above and a gleam below make each bird look sunk into the stone. */
 .bird { filter: drop-shadow(0 -2.5px 0.5px #4a2e1480) drop-shadow(0 2.5px 0 #fff3d699) }
+
+/* A bird's opacity is set as it is drawn, since it also fades as it walks off the wall. */
+.bird.dimmed { filter: grayscale(1) }
+.dimmed:not(.bird) { opacity: 0.25 }
+
+.piece {
+  position: absolute;
+  z-index: 1;
+  top: 11px;
+  left: 50%;
+  translate: -50%;
+  padding: 0.15em 0.9em 0.25em;
+  border-radius: 0 0 0.5em 0.5em;
+  background: var(--soot);
+  color: var(--chalk);
+  font: clamp(0.9rem, 3.5vmin, 1.3rem) / 1.2 var(--font-heading);
+  white-space: nowrap;
+}
 
 .ground { stroke: var(--cut); stroke-width: 4; stroke-linecap: round }
 .groove { fill: #5a3c2055; stroke: var(--cut); stroke-width: 2 }

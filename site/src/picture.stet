@@ -15,6 +15,7 @@ fn x_of(beats: Int) -> F64 { F64(beats) * beat_width }
 // The first row of birds stands on the line where y is 0.
 pub view Wall(line: Line, scene: Scene, has_two_rows: Bool, is_dark: Bool) {
   width = x_of(beats_in(line.row))
+  piece_start = x_of(beats_in(line.row[..scene.dimmed]))
   (top, height) = if has_two_rows { (-205, 530) } else { (-270, 385) }
   names = line.row.map(glyph => glyph.bird.title).join(", ")
   second_row = if has_two_rows { ". A second row faces {scene.lower.reading.name}" } else { "" }
@@ -29,21 +30,22 @@ pub view Wall(line: Line, scene: Scene, has_two_rows: Bool, is_dark: Bool) {
     >
       <path class="sun" d="M{width / 2.0 - 195.0},0 a195,195 0 0 1 390,0Z"/>
       <g class="upper">
-        <Register row={line.row} pose={scene.pose}/>
+        <Register row={line.row} pose={scene.pose} dimmed={scene.dimmed}/>
         <Marks ink={scene.ink} playhead={scene.playhead}/>
-        <Start reading={scene.reading} count={scene.count} width={width}/>
+        <Start reading={scene.reading} count={scene.count} left={piece_start} right={width}/>
       </g>
       if has_two_rows {
         <g class="lower" transform="translate(0 255)">
           <Register row={line.row} pose={scene.lower.pose}/>
           <Marks ink={scene.lower.ink} playhead={scene.lower.playhead}/>
-          <Start reading={scene.lower.reading} count={none} width={width}/>
+          <Start reading={scene.lower.reading} count={none} left={0.0} right={width}/>
         </g>
       } else {
         <Stars row={line.row} shown={scene.stars}/>
-        <Words line={line} singer={scene.pose.singer}/>
+        <Words line={line} singer={scene.pose.singer} dimmed={scene.dimmed}/>
       }
     </svg>
+    if scene.piece is some(name) { <strong class="piece">{name}</strong> }
   </div>
 }
 
@@ -59,7 +61,7 @@ pub view Poem() {
 }
 
 // A row of birds, with its rhythm cut in grooves beneath it.
-view Register(row: [Glyph], pose: Pose) {
+view Register(row: [Glyph], pose: Pose, dimmed: Int = 0) {
   beats = beats_in(row)
 
   <g class="register">
@@ -69,14 +71,16 @@ view Register(row: [Glyph], pose: Pose) {
       beyond_end = max(-place, place - F64(beats))
       <g
         class="bird"
+        class.dimmed={i < dimmed}
         class.singing={pose.singer == i}
-        opacity={(1.0 - beyond_end).clamp(0.0, 1.0)}
+        opacity={(1.0 - beyond_end).clamp(0.0, 1.0) * (if i < dimmed { 0.25 } else { 1.0 })}
         transform="translate({place * beat_width} {0.0 - 5.0 * pose.stride.abs()}) scale({breadth(pose.turn)} 1)"
       >
         <Carving bird={note.bird} stride={pose.stride}/>
       </g>
       <rect
         class="groove"
+        class.dimmed={i < dimmed}
         class.lit={pose.singer == i}
         x={x_of(note.start) + inset}
         y="20"
@@ -85,7 +89,13 @@ view Register(row: [Glyph], pose: Pose) {
         rx="8"
       />
       if note.bird.width > note.bird.sung {
-        <circle class="rest" cx={x_of(note.end()) + beat_width / 2.0} cy="28" r="7"/>
+        <circle
+          class="rest"
+          class.dimmed={i < dimmed}
+          cx={x_of(note.end()) + beat_width / 2.0}
+          cy="28"
+          r="7"
+        />
       }
     }
   </g>
@@ -97,11 +107,12 @@ fn breadth(turn: F64) -> F64 {
   if side >= 0.0 { max(side, 0.25) } else { min(side, -0.25) }
 }
 
-view Words(line: Line, singer: Int?) {
+view Words(line: Line, singer: Int?, dimmed: Int) {
   for i, word in line.words() key i {
     middle = x_of(beats_in(line.row[..i])) + x_of(line.row[i].bird.sung) / 2.0
     <text
       class="word"
+      class.dimmed={i < dimmed}
       class.lit={singer == i}
       style.--lean="{lean_of(line.row, i)}px"
       x={middle}
@@ -137,9 +148,9 @@ view Marks(ink: [Ink], playhead: F64?) {
   }
 }
 
-// An arrow at the end that the line is read from, with the count above it.
-view Start(reading: Facing, count: Int?, width: F64) {
-  (x, point) = if reading == :left { (-45.0, 26) } else { (width + 45.0, -26) }
+// An arrow at the end that the line or piece is read from, with the count above it.
+view Start(reading: Facing, count: Int?, left: F64, right: F64) {
+  (x, point) = if reading == :left { (left - 45.0, 26) } else { (right + 45.0, -26) }
 
   <path class="arrow" d="M{x},14 l{point},14 l{-point},14Z"/>
   if count is some(number) {

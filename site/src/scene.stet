@@ -1,6 +1,6 @@
 // What the wall shows at each moment of the music. Places are in beats from the wall's left end.
 import ./birds { Facing, Glyph, beats_in }
-import ./guide { Stage }
+import ./guide { Stage, piece_name }
 import ./judge { Span, fault_in, is_hold }
 import ./round { Round, walk_beats }
 import ./session { Session }
@@ -23,7 +23,8 @@ pub data LowerRow {
   ink: List<Ink> = [],
 }
 
-// `stars` is how many notes of the hidden melody have come out.
+// `dimmed` is how many birds stand to the left of the piece, and `stars` is how many notes of the
+// hidden melody have come out.
 pub data Scene {
   pose: Pose = Pose {},
   reading: Facing = :left,
@@ -31,6 +32,8 @@ pub data Scene {
   playhead: F64? = none,
   ink: List<Ink> = [],
   lower: LowerRow = LowerRow {},
+  dimmed: Int = 0,
+  piece: Text? = none,
   lamps: Int = 0,
   stars: Int = 0,
   is_dawn: Bool = false,
@@ -52,6 +55,8 @@ fn at_rest(session: Session) -> Scene {
     pose: Pose { turn: turn_of(facing) },
     reading: facing,
     lower: lower_row(round, round.end()),
+    dimmed: round.silent.size,
+    piece: if round.phase.is_played { piece_name(session) } else { none },
     lamps: session.standing.lamps,
     is_dawn: not round.phase.is_played,
   }

@@ -5,8 +5,8 @@ import ./cue { Cue, Sound }
 import ./narrator { Narrator }
 import ./pieces { piece_sizes }
 import ./player {
-  FakeNarrator, FakeSpeaker, begin_lesson, being_said, cues, get_stuck, heading, learn,
-  next_line_start, play, play_presses, sit_out,
+  FakeNarrator, FakeSpeaker, begin_lesson, being_said, cues, detail, get_stuck, heading, learn,
+  next_line_start, play, play_presses, sit_out, wait_to_hear,
 }
 import ./speaker { Speaker }
 import ./wall { lines }
@@ -33,6 +33,8 @@ fn birds_singing() -> Int {
 
 fn lamps_lit(tab: BrowserTab) -> Int { tab.count(css(".flame")) }
 
+fn name_shown(tab: BrowserTab) -> Text { tab.texts(css(".piece")).join("") }
+
 fn stuck_on_line_eight() -> BrowserTab {
   tab = begin_lesson("Line 8")
   get_stuck(tab, all_eight, last_try: "x.x..xx.xxO-")
@@ -54,14 +56,25 @@ test "each line is built up through its pieces, and only the whole of it is sung
   tab = begin_lesson("Line {number}")
   rhythms = spelled.words().list()
   get_stuck(tab, rhythms[rhythms.size - 1])
-  for rhythm in rhythms {
-    expect birds_singing() == rhythm.bytes.count(sign => sign is 'O' | 'x') and lamps_lit(tab) == 2
+  for i, rhythm in rhythms {
+    size = rhythm.bytes.count(sign => sign is 'O' | 'x')
+    name = if i == rhythms.size - 1 {
+      "The whole line"
+    } else {
+      "Last {["two", "three", "four", "five", "six", "seven"][size - 2]} birds"
+    }
+
+    news = if number == 1 { "They turn back" } else if i == 0 { name } else { "Good. {name}" }
+    expect birds_singing() == size and lamps_lit(tab) == 2 and being_said() == "{news}. Play along."
+    expect tab.count(css(".bird:not(.dimmed)")) == size
     play(tab, rhythm)
+    expect name_shown(tab) == if number == 1 { "" } else { name }
     expect birds_singing() == 0 and cues(sound => sound is :flute(_) | :harp(_)).is_empty()
     expect tab.count(css("nav .passed")) == 0
     play(tab, backward(rhythm))
   }
 
+  expect name_shown(tab) == ""
   wait(15s)
   turned = lines[number - 1].row.reversed()
   expect since_the_walk(sound => sound is :song(_, _) | :flute(_)).map(cue => cue.sound)
@@ -96,6 +109,10 @@ test "the shortest piece has the whole warning, and listening or slipping costs 
   tab = stuck_on_line_eight()
   start = next_line_start()
   expect cues(sound => sound == :knock).map(cue => cue.at) == [start - 13 * 450]
+  expect being_said() == "Missed the third. Last three birds. Play along."
+  expect tab.count(css(".bird.dimmed[opacity='0.25']")) == 5 and lamps_lit(tab) == 2
+  wait_to_hear(start - 700)
+  expect being_said() == ""
   expect since_the_walk(sound => sound is :step(_) | :clap(_) | :pulse).map(cue => cue.at - start)
     == List.filled_by(8 + 4 + 5, i => (i - 12) * 450)
   expect since_the_walk(sound => sound is :song(_, _)).map(cue => (cue.sound, cue.at - start))
@@ -116,6 +133,8 @@ test "a clean try at a piece gets its bell and the next piece, and unlocks nothi
   play_presses(tab, 5, [(0, 90), (900, 990), (1350, 2100)])
   [bell, step, ..] = cues(_ => true).filter(cue => cue.at >= start + 2250) else panic("no bell")
   expect bell.sound == :bell(4) and step.sound == :step(7) and step.at == bell.at + 450
+  expect being_said() == "Good. Last five birds. Play along."
+  expect detail(tab) == "Good. Play it their way once more."
   expect cues(sound => sound is :song(_, _)).count(cue => cue.at >= start) == 5
   expect birds_singing() == 5 and cues(_ => true).all(cue => (cue.at - start) % 450 == 0)
   expect tab.is_visible("Duet on line 8, locked")
@@ -135,13 +154,14 @@ test "a pause keeps the piece, the lamps and the misses, and two misses lead to 
   wait(3s)
   tab.press("escape")
   wait(1m)
+  expect name_shown(tab) == "Last five birds" and tab.count(css(".bird.dimmed")) == 3
   tab.press("space")
   start = next_line_start()
   expect heading(tab) == "Once more, backward" and lamps_lit(tab) == 3
   expect cues(sound => sound == :pulse).count(cue => cue.at >= start) == 7
   expect tab.is_visible("Rest, then tap")
   sit_out(tab, last_five)
-  expect birds_singing() == 3
+  expect birds_singing() == 3 and being_said() == "Last three birds. Play along."
   for _ in 0..3 { play(tab, last_three) }
 
   expect heading(tab) == "The birds turn back" and birds_singing() == 3
@@ -150,6 +170,7 @@ test "a pause keeps the piece, the lamps and the misses, and two misses lead to 
 test "opening a lesson forgets the piece, the lamps and how often the birds turned back" {
   tab = stuck_on_line_eight()
   tab.click("Line 8")
+  expect tab.count(css(".dimmed, .piece")) == 0
   wait(1m)
   tab.press("space")
   expect birds_singing() == 8 and lamps_lit(tab) == 0
@@ -171,4 +192,36 @@ test "a try at a piece is remarked on as if the piece were the line" {
   play(tab, "xO-")
   play_presses(tab, 3, presses)
   expect being_said() == words and heading(tab) == "Once more, backward"
+}
+
+test "a piece's birds are lit and marked in their usual places, and the arrow is at its start" {
+  tab = stuck_on_line_eight()
+  expect tab.texts(css(".word.dimmed")) == ["silent", "never", "singing", "away", "not"]
+  expect tab.attribute(css(".bird:not(.dimmed):has(.owl)"), "transform")
+    == "translate(800 0) scale(-1 1)"
+  expect tab.attribute(css(".arrow"), "d") == "M655,14 l26,14 l-26,14Z"
+  wait_to_hear(next_line_start() + 300)
+  expect tab.texts(css(".word.lit")) == ["home"]
+    and tab.count(css(".singing:not(.dimmed) .owl")) == 1
+  sit_out(tab, last_three)
+  play(tab, last_three)
+  for left in [700, 900, 1100] { expect tab.count(css(".ink.good[x1='{left}']")) == 1 }
+
+  // The marks stay under their birds, though the piece has grown.
+  play(tab, backward(last_three))
+  for right in [1200, 1000, 900] { expect tab.count(css(".ink.good[x2='{right}']")) == 1 }
+}
+
+test "with ears only, the piece is named, but every bird is hidden until the whole line is right" {
+  tab = begin_lesson("Line 3")
+  for target in ["Open settings", "Ears only", "Done"] { tab.click(target) }
+
+  tab.press("space")
+  get_stuck(tab, "xx.xO-")
+  for rhythm in ["xO-", "O-x", "xx.xO-", "O-x.xx"] {
+    expect not tab.is_visible(css(".bird")) and tab.is_visible(css(".piece"))
+    play(tab, rhythm)
+  }
+
+  expect tab.is_visible(css(".bird"))
 }
