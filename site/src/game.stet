@@ -36,6 +36,7 @@ pub live is_key_down = @grip.is_down()
 var heard = 0
 
 live pace = options.chosen.pace
+live helps_in_pieces = options.chosen.helps_in_pieces
 pub live is_playing = @stage is :playing(_)
 
 pub live line = match @stage {
@@ -92,6 +93,7 @@ pub fn go_on() {
     :briefing => begin()
     :playing(_) => {}
     :paused(session) if session.round.pace != @pace => begin()
+    :paused(session) if session.helps_in_pieces != @helps_in_pieces => begin()
     :paused(session) => resume(session)
     :finished(_) if @lesson.kind == :quarry => open(@lesson)
     :finished(_) => browse(1)
@@ -118,7 +120,8 @@ pub fn browse(step: Int) {
 }
 
 fn begin() {
-  play(Session(@lesson.kind, @lesson.line, @pace, Speaker.now() + opening_pause))
+  start = Speaker.now() + opening_pause
+  play(Session(@lesson.kind, @lesson.line, @pace, start, helps_in_pieces: @helps_in_pieces))
 }
 
 fn play(take session: Session) {

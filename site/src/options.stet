@@ -12,6 +12,7 @@ pub type Delay = Int where least_delay <= it <= most_delay
 pub data Options {
   pace: Pace = :steady,
   is_spoken: Bool = true,
+  helps_in_pieces: Bool = true,
   has_one_speaker: Bool = false,
   is_wall_hidden: Bool = false,
   delay: Delay = 0,

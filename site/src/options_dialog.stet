@@ -37,6 +37,12 @@ pub view OptionsDialog(on.close) {
         on.flip={choose(Options { ..chosen, is_spoken: value })}
       />
       <Switch
+        name="Help in pieces"
+        hint="If you get stuck, teaches the line a few birds at a time. Changing this starts the lesson afresh."
+        is_on={chosen.helps_in_pieces}
+        on.flip={choose(Options { ..chosen, helps_in_pieces: value })}
+      />
+      <Switch
         name="One speaker"
         hint="Puts every sound in the middle."
         is_on={chosen.has_one_speaker}

@@ -1,8 +1,8 @@
-import test_tabs { BrowserTab, css }
+import test_tabs { BrowserTab, css, open_blank_tab, wait }
 import ./narrator { Narrator }
 import ./player {
   FakeNarrator, FakeSpeaker, begin_first_line, being_said, cues, detail, heading, hold_each, learn,
-  next_line_start, open_game, play, wait_to_hear,
+  next_line_start, open_game, open_game_after, play, wait_to_hear,
 }
 import ./speaker { Speaker }
 
@@ -126,4 +126,52 @@ test "the longest sound delay costs none of the warning, and keeps the pulse" {
   expect warning.size == 12 and warning.all(cue => cue.at > Speaker.now())
   first = cues(sound => sound is :clap(_))[0]
   expect cues(_ => true).all(cue => (cue.at - first.at) % 450 == 0)
+}
+
+test "help in pieces starts on, and stays off after a reload" {
+  tab = open_game()
+  tab.click("Open settings")
+  expect tab.is_checked("Help in pieces")
+  tab.click("Help in pieces")
+  tab.reload()
+  tab.click("Open settings")
+  expect not tab.is_checked("Help in pieces")
+}
+
+test "settings that were saved before there were pieces are kept, with that help on" {
+  tab = open_blank_tab()
+  tab.store(
+    :local,
+    "options",
+    `{"pace":"brisk","is_spoken":true,"has_one_speaker":true,"is_wall_hidden":false,"delay":0}`,
+  )
+  tab.visit("/")
+  tab.click("Open settings")
+  expect tab.value("Pace") == "brisk" and tab.is_checked("One speaker")
+  expect tab.is_checked("Help in pieces")
+}
+
+test "turning help in pieces back on starts the lesson afresh, and a mere pause doesn't" {
+  tab = begin_with("Help in pieces")
+  play(tab, "O-xx")
+  tab.press("escape")
+  tab.press("space")
+  expect tab.count(css(".flame")) == 1
+  for target in ["Open settings", "Help in pieces", "Done"] { tab.click(target) }
+
+  tab.press("space")
+  expect heading(tab) == "Play along" and tab.count(css(".flame")) == 0
+}
+
+test "with help in pieces off, the morning song carries on from the verse where it was paused" {
+  tab = open_game_after(List.filled_by(8, i => "line-{i + 1}"))
+  for target in ["Open settings", "Help in pieces", "Done", "The morning song"] {
+    tab.click(target)
+  }
+
+  tab.press("space")
+  wait(4s)
+  tab.press("escape")
+  tab.press("space")
+  expect heading(tab) == "Ahead lies river, not desert."
 }

@@ -17,6 +17,7 @@ pub data Pass { round: Round, presses: List<Span>, verdict: Verdict }
 pub type Session {
   pub readonly kind: Kind,
   pub readonly line: Line,
+  pub readonly helps_in_pieces: Bool,
   pub readonly pieces: List<Int>,
   pub readonly round: Round,
   pub readonly standing: Standing = Standing {},
@@ -35,23 +36,26 @@ pub type Session {
   claim every i in 0..@pieces.size - 1 {
     2 <= @pieces[i] < @line.row.size and is_worth_turning(last_birds(@line.row, @pieces[i]))
   }
-  // A duet, the song, the birds' answer and the melody always have the whole line.
-  claim @kind is :solo | :quarry or @pieces.size == 1
+  // A duet, the song and any lesson without that help have no other piece.
+  claim (@helps_in_pieces and @kind is :solo | :quarry) or @pieces.size == 1
+  // The birds' answer and the melody are never of less than the whole line.
   claim @round.phase is :along | :backward or @round.row == @line.row
   claim if @round.phase is :duet | :chorus { @kind == :duet }
   claim if @round.phase == :duet { @round.recording.size == @line.row.size }
 
-pub fn Session.new(kind: Kind, line: Line, pace: Pace, start: Int) -> Session {
+pub fn Session.new(kind: Kind, line: Line, pace: Pace, start: Int, helps_in_pieces: Bool = true) -> Session {
   claim kind == :song or result.round.phase == :along
   claim kind == :song
     or result.standing
       == Standing { phase: :along, lamps: 0, misses: 0, has_turned_back: false, piece: none }
 
+  has_pieces = helps_in_pieces and kind is :solo | :quarry
   phase: Phase = if kind == :song { :melody } else { :along }
   Session {
     kind,
     line,
-    pieces: if kind is :solo | :quarry { piece_sizes(line.row) } else { [line.row.size] },
+    helps_in_pieces,
+    pieces: if has_pieces { piece_sizes(line.row) } else { [line.row.size] },
     round: Round { row: line.row, pace, previous: phase, phase, start },
     standing: Standing { phase, lamps: if kind == :song { lamps_to_light } else { 0 } },
   }
@@ -61,7 +65,8 @@ pub fn Session.new(kind: Kind, line: Line, pace: Pace, start: Int) -> Session {
 pub fn Session.next_verse(self, earliest: Int) -> Session? {
   if @kind != :song { return none }
   next = try lines.get((try lines.find(@line)) + 1)
-  Session(:song, next, @round.pace, @round.followed_by(:melody, earliest).start)
+  start = @round.followed_by(:melody, earliest).start
+  Session(:song, next, @round.pace, start, helps_in_pieces: @helps_in_pieces)
 }
 
 pub fn Session.press(edit self, heard: Int) {

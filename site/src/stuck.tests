@@ -6,7 +6,7 @@ import ./narrator { Narrator }
 import ./pieces { piece_sizes }
 import ./player {
   FakeNarrator, FakeSpeaker, begin_lesson, being_said, cues, detail, get_stuck, heading, learn,
-  next_line_start, play, play_presses, sit_out, wait_to_hear,
+  next_line_start, open_game_after, play, play_presses, sit_out, wait_to_hear,
 }
 import ./speaker { Speaker }
 import ./wall { lines }
@@ -167,10 +167,25 @@ test "a pause keeps the piece, the lamps and the misses, and two misses lead to 
   expect heading(tab) == "The birds turn back" and birds_singing() == 3
 }
 
-test "opening a lesson forgets the piece, the lamps and how often the birds turned back" {
+test "a fresh start forgets the piece, the lamps and how often the birds turned back" {
+  control = each("Line 8", "Pace", "Help in pieces")
   tab = stuck_on_line_eight()
-  tab.click("Line 8")
-  expect tab.count(css(".dimmed, .piece")) == 0
+  if control == "Line 8" {
+    tab.click(control)
+    expect tab.count(css(".dimmed, .piece")) == 0
+  } else {
+    // The lesson begins with the other setting, and then again with the first.
+    for pace in ["Gentle", "Steady"] {
+      tab.click("Open settings")
+      if control == "Pace" { tab.type(control, pace) } else { tab.click(control) }
+      tab.click("Done")
+      tab.press("space")
+      expect tab.count(css(".dimmed, .piece")) == 0 and lamps_lit(tab) == 0
+    }
+
+    tab.press("escape")
+  }
+
   wait(1m)
   tab.press("space")
   expect birds_singing() == 8 and lamps_lit(tab) == 0
@@ -224,4 +239,23 @@ test "with ears only, the piece is named, but every bird is hidden until the who
   }
 
   expect tab.is_visible(css(".bird"))
+}
+
+test "a duet has no pieces, and nor has a line if that help is off" {
+  (title, rhythm, birds, is_off) =
+    each(("Duet on line 5", "O-O-x.xx", 5, false), ("Line 8", "O-xx.xxO-x.x", 8, true))
+  tab = open_game_after(["line-5"])
+  tab.set_frame_rate(10)
+  if is_off {
+    for target in ["Open settings", "Help in pieces", "Done"] { tab.click(target) }
+  }
+
+  tab.click(title)
+  tab.press("space")
+  get_stuck(tab, rhythm)
+  expect birds_singing() == birds and being_said() == "They turn back. Play along."
+  expect tab.count(css(".dimmed, .piece")) == 0 and lamps_lit(tab) == 2
+  play(tab, rhythm)
+  play(tab, if is_off { backward(rhythm) } else { "{rhythm}" })
+  expect tab.is_visible("{title}, passed")
 }
