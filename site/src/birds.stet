@@ -61,7 +61,8 @@ fn reversed(forward: [Note], beats: Int) -> List<Note> {
   forward.reversed().map(note => Note { ..note, start: beats - note.end() })
 }
 
-// Whether turning a row moves any note. If not, it has the same taps, holds and rests from both ends.
+// Whether turning a row moves any note. If not, it has the same taps, holds and rests from both
+// ends.
 pub fn is_worth_turning(row: [Glyph]) -> Bool { starts(row, :left) != starts(row, :right) }
 
 fn starts(row: [Glyph], facing: Facing) -> List<Int> { notes(row, facing).map(note => note.start) }

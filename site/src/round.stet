@@ -8,8 +8,9 @@ pub const walk_beats = 8
 pub const count_beats = 4
 const breath_beats = 2
 
-// `row` has the birds that take part. If they are a piece of a line, those to their left are `silent`.
-// `recording` is the latest pass that was played along with the birds, which a duet runs backward.
+// `row` has the birds that take part. If they are a piece of a line, those to their left are
+// `silent`. `recording` is the latest pass that was played along with the birds, which a duet runs
+// backward.
 pub data Round {
   row: Row,
   silent: List<Glyph> = [],

@@ -43,11 +43,19 @@ pub type Session {
   claim if @round.phase is :duet | :chorus { @kind == :duet }
   claim if @round.phase == :duet { @round.recording.size == @line.row.size }
 
-pub fn Session.new(kind: Kind, line: Line, pace: Pace, start: Int, helps_in_pieces: Bool = true) -> Session {
+pub fn Session.new(
+  kind: Kind,
+  line: Line,
+  pace: Pace,
+  start: Int,
+  helps_in_pieces: Bool = true,
+) -> Session {
   claim kind == :song or result.round.phase == :along
   claim kind == :song
     or result.standing
       == Standing { phase: :along, lamps: 0, misses: 0, has_turned_back: false, piece: none }
+  claim result.helps_in_pieces == helps_in_pieces
+  claim if helps_in_pieces and kind is :solo | :quarry { result.pieces == piece_sizes(line.row) }
 
   has_pieces = helps_in_pieces and kind is :solo | :quarry
   phase: Phase = if kind == :song { :melody } else { :along }
@@ -229,6 +237,7 @@ pub fn Session.conclude(edit self, earliest: Int) -> Bool {
 pub fn Session.start_round_again(edit self, start: Int) {
   claim @round == Round { ..old @round, start }
   claim @standing == old @standing and @released.is_empty() and @held_since is none
+  claim @pieces == old @pieces
 
   @round.start = start
   @released = []
