@@ -176,6 +176,31 @@ test("either ear alone hears the whole warning in tempo, and tells stamps from c
   }
 });
 
+test("a piece of the longest line is heard from its own end, on the same pulse", async (t) => {
+  const game = await openGame(t, { tapeSeconds: 100 });
+  const presses = [
+    [0, 700], [900, 980], [1350, 1430], [2250, 2330],
+    [2700, 2780], [3150, 3850], [4050, 4130], [4950, 5030],
+  ];
+  const [walk, count, round] = [8 * beat, 4 * beat, game.roundLength(12)];
+
+  // Both pairs of backward tries are sat out.
+  const turn = await learn(game, await game.begin("Line 8"), presses, 12);
+  const reminder = turn + 2 * walk + 2 * round + count;
+  await game.play(reminder, presses);
+  const piece = reminder + 2 * walk + 3 * round;
+  await game.waitToHear(piece - count - walk);
+  const said = await game.beingSaid();
+  assert.deepEqual(said.map(({ text }) => text), ["Last three birds. Play along."]);
+  await game.waitToHear(piece - beat);
+  assert.deepEqual(await game.beingSaid(), []);
+  const heard = await game.listen(piece - count - walk - beat, piece + 5 * beat);
+  const warning = range(piece - count - walk, piece, beat);
+  assertNear(heard.strikes(warning[0] - 100, piece - beat / 2, left), warning, 6);
+  assert.deepEqual(tune(heard, piece, [0, 4]), [0, 16]);
+  assert.deepEqual(sides(heard, piece, [[0, 0], [4, 16]]), ["right", "right"]);
+});
+
 test("a duet's echo is heard where each press falls when the line is run backward", async (t) => {
   const game = await openGame(t, { latency: 240, stored: { progress: { passed: ["line-5"] } } });
   const presses = [[100, 700], [860, 1600], [1800, 2000], [2650, 2800], [3250, 3400]];

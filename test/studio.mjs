@@ -4,7 +4,7 @@
 //
 // Times are milliseconds along the tape, which reaches the ear `latency` after it is made. The
 // browser reports that by its output's time stamp, or if `hasTimestamp` is false, by its latencies.
-export function setUpStudio({ latency = 0, hasTimestamp = true, stored = {} }) {
+export function setUpStudio({ latency = 0, hasTimestamp = true, stored = {}, tapeSeconds = 60 }) {
   const sampleRate = 32000;
   const frameSamples = 512;
   const frameLength = (1000 * frameSamples) / sampleRate;
@@ -27,7 +27,7 @@ export function setUpStudio({ latency = 0, hasTimestamp = true, stored = {} }) {
     #isAwake = false;
 
     constructor() {
-      super(2, 60 * sampleRate, sampleRate);
+      super(2, tapeSeconds * sampleRate, sampleRate);
       const splitter = this.#output.connect(new ChannelSplitterNode(this, { numberOfOutputs: 2 }));
       this.#ears.forEach((ear, side) => splitter.connect(ear, side).connect(super.destination));
       context = this;

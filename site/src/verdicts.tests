@@ -54,6 +54,14 @@ test "each verdict has just one beat to itself, at any pace and delay, and on a 
   (title, passes, ending) = each(
     ("Line 1", ["O-xx", "O-xx", "O-xx", "xx..", "xxx.", "O-x.", "O-xx", "xxO-"], "That’s it"),
     (
+      "Line 3",
+      [
+        "xx.xO-", "xx.xO-", "xx.xO-", "x.....", "x.....", "xx.xO-", "x.....", "x.....", "xO-",
+        "O-x", "xx.xO-", "O-x.xx",
+      ],
+      "That’s it",
+    ),
+    (
       "Duet on line 5",
       [
         "O-O-x.xx", "O-O-x.xx", "O-O-x.xx", "O-......", "x.x.x.xx", "O-......", "O-O-x.xx",
