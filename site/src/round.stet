@@ -8,6 +8,10 @@ pub const walk_beats = 8
 pub const count_beats = 4
 const breath_beats = 2
 
+// A pass's presses, which stay timed at the pace at which they were played. So however often the
+// pace changes, nothing of them is rounded away.
+pub data Recording { presses: List<Span> = [], pace: Pace = :steady }
+
 // `row` has the birds that take part. If they are a piece of a line, those to their left are
 // `silent`. `recording` is the latest pass that was played along with the birds, which a duet runs
 // backward.
@@ -18,7 +22,7 @@ pub data Round {
   previous: Phase,
   phase: Phase,
   start: Int,
-  recording: List<Span> = [],
+  recording: Recording = Recording {},
 }
 
 pub fn Round.has_walk(self) -> Bool { @previous.has_turned != @phase.has_turned }

@@ -99,7 +99,7 @@ fn lower_row(round: Round, heard: Int) -> LowerRow {
     pose: Pose { ..pose, singer: singer_at(lower, time) },
     reading: :right,
     playhead: if 0 <= time < round.line_length() { place_of(lower, time) } else { none },
-    ink: ink_of(round, round.recording),
+    ink: ink_of(Round { ..round, pace: round.recording.pace }, round.recording.presses),
   }
 }
 

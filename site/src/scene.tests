@@ -1,4 +1,6 @@
 import ./course { Phase }
+import ./judge { Pace }
+import ./round { Recording }
 import ./wall { lines }
 
 // The first line is four beats long, and a beat is 450 ms.
@@ -34,4 +36,22 @@ test "a piece's birds sing, are marked and walk where they do in the whole line"
   for beat in 0..=8 {
     expect walking(piece, beat * 450) == walking(whole, beat * 450)
   }
+}
+
+test "a recording's marks keep their places and stay good at another pace" {
+  // The owl outlasts the first chick by a millisecond, which the brisk pace would round away.
+  presses = [(0, 453), (900, 1352), (1360, 1440)].map(((from, to)) => Span { from, to })
+  recording = Recording { presses, pace: :steady }
+  round = Round {
+    row: lines[0].row,
+    pace: :steady,
+    previous: :duet,
+    phase: :duet,
+    start: 0,
+    recording,
+  }
+
+  ink = lower_row(round, 0).ink
+  expect ink.map(mark => mark.is_good) == [true, true, true] and ink[1].left == 2.0
+  for pace in Pace.all { expect lower_row(Round { ..round, pace }, 0).ink == ink }
 }

@@ -1,4 +1,6 @@
 import ./course { Phase }
+import ./judge { Pace }
+import ./round { Recording }
 import ./wall { lines }
 
 // The third line is a chick, a vulture, a chick and an owl, which take six beats of 450 ms.
@@ -43,8 +45,22 @@ test "the birds walk off the way that they faced, and the count comes from the e
 
 test "a duet's echo crosses from right to left" {
   along = Round { row: lines[2].row, pace: :steady, previous: :along, phase: :along, start: 0 }
-  echo = duet.echo(Round { ..along, phase: :duet, recording: along.targets() })
+  recording = Recording { presses: along.targets(), pace: :steady }
+  echo = duet.echo(Round { ..along, phase: :duet, pace: Pace.all[each(0..3)], recording })
   expect echo.sorted_by(cue => cue.at).map(cue => cue.pan) == [46, 11, -35, -58]
+}
+
+test "an echo is stretched or squeezed to its round's pace, to the nearest millisecond" {
+  presses = [(-33, 700), (901, 993), (1352, 1444)].map(((from, to)) => Span { from, to })
+  (pace, before_the_end) = each(
+    (Pace.steady, [(-33, 700), (901, 993), (1352, 1444)].list()),
+    (Pace.gentle, [(-40, 840), (1081, 1192), (1622, 1733)].list()),
+    (Pace.brisk, [(-26, 560), (721, 794), (1082, 1155)].list()),
+  )
+  recording = Recording { presses, pace: :steady }
+  round = Round { row: lines[0].row, pace, previous: :duet, phase: :duet, start: 0, recording }
+  end = round.line_end()
+  expect duet.echo(round).map(cue => (end - cue.at - cue.length, end - cue.at)) == before_the_end
 }
 
 test "the hidden melody is the line's own notes backward, with its rest" {

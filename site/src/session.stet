@@ -5,7 +5,7 @@ import ./course { Kind, Phase, Standing, lamps_to_light }
 import ./cue { Cue, Sound }
 import ./judge { Pace, Span, Verdict, verdict_on }
 import ./pieces { last_birds, piece_sizes }
-import ./round { Round }
+import ./round { Recording, Round }
 import ./score { cues_for }
 import ./wall { Line, lines }
 
@@ -41,7 +41,7 @@ pub type Session {
   // The birds' answer and the melody are never of less than the whole line.
   claim @round.phase is :along | :backward or @round.row == @line.row
   claim if @round.phase is :duet | :chorus { @kind == :duet }
-  claim if @round.phase == :duet { @round.recording.size == @line.row.size }
+  claim if @round.phase == :duet { @round.recording.presses.size == @line.row.size }
 
 pub fn Session.new(
   kind: Kind,
@@ -207,8 +207,12 @@ pub fn Session.conclude(edit self, earliest: Int) -> Bool {
 
   // A duet is with the pass that made the row turn, however many tries it takes.
   claim if result and @round.phase == :duet {
-    @round.recording
-      == if was.phase == :along { old @presses(@round.deadline()) } else { was.recording }
+    if was.phase == :along {
+      @round.recording.presses == old @presses(@round.deadline())
+        and @round.recording.pace == was.pace
+    } else {
+      @round.recording == was.recording
+    }
   }
 
   presses = @presses(@round.deadline())
@@ -216,7 +220,7 @@ pub fn Session.conclude(edit self, earliest: Int) -> Bool {
   next = @standing.after(@kind, @pieces.size - 1, verdict == :clean) else return false
   verdict_length = if verdict == :listened { 0 } else { @round.pace.beat }
   var round = @round.followed_by(next.phase, earliest + verdict_length)
-  if @round.phase == :along { round.recording = presses }
+  if @round.phase == :along { round.recording = Recording { presses, pace: @round.pace } }
   if next.piece is some(piece) {
     round.row = last_birds(@line.row, @pieces[piece])
     round.silent = @line.row[..@line.row.size - @pieces[piece]]
