@@ -92,7 +92,6 @@ pub fn go_on() {
     :asleep | :soundless => open(@lesson)
     :briefing => begin()
     :playing(_) => {}
-    :paused(session) if session.round.pace != @pace => begin()
     :paused(session) if session.helps_in_pieces != @helps_in_pieces => begin()
     :paused(session) => resume(session)
     :finished(_) if @lesson.kind == :quarry => open(@lesson)
@@ -130,7 +129,7 @@ fn play(take session: Session) {
 }
 
 fn resume(take session: Session) {
-  session.start_round_again(Speaker.now() + opening_pause)
+  session.start_round_again(Speaker.now() + opening_pause, @pace)
   play(session)
 }
 

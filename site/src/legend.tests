@@ -80,11 +80,11 @@ test "the legend stays turned through a lesson's ending, until the next is opene
   expect_legend(tab, "Line 2", tap_first)
 }
 
-test "the legend turns back when a new pace begins the lesson afresh" {
+test "the legend turns back when a setting begins the lesson afresh" {
   tab = begin("Line 1, passed")
   learn(tab, "O-xx")
   tab.click("Open settings")
-  tab.type("Pace", "Gentle")
+  tab.click("Help in pieces")
   tab.click("Done")
   expect_legend(tab, "Paused", rest_first)
   tab.press("space")

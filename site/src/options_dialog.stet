@@ -28,7 +28,7 @@ pub view OptionsDialog(on.close) {
             <option value={pace.name}>{pace.title}</option>
           }
         </select>
-        <small>"A new pace starts the lesson afresh."</small>
+        <small>"Changing the pace keeps your place."</small>
       </label>
       <Switch
         name="Spoken guide"

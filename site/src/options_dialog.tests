@@ -37,16 +37,17 @@ test "the spoken guide can be turned off" {
   expect heading(tab) == "Paused" and being_said() == ""
 }
 
-test "the settings pause the game, and a new pace starts the lesson afresh" {
+test "the settings pause the game, and a new pace keeps the lamp" {
   tab = begin_first_line()
   play(tab, "O-xx")
   tab.click("Open settings")
+  expect tab.is_visible("Changing the pace keeps your place.")
   tab.type("Pace", "Gentle")
   tab.press("escape")
   expect heading(tab) == "Paused"
   tab.press("space")
   play(tab, "O-xx", beat: 540)
-  expect detail(tab) == "Clean. 2 more, and the birds will turn."
+  expect detail(tab) == "Clean. 1 more, and the birds will turn."
 }
 
 test "a sound delay makes late playing right, and is kept" {

@@ -114,17 +114,19 @@ pub fn hold_each(tab: BrowserTab, start: Int, presses: [(Int, Int)]) {
 }
 
 // Plays one pass through a line that is `beats` long, and waits for its verdict.
-pub fn play_presses(tab: BrowserTab, beats: Int, presses: [(Int, Int)]) {
-  start = next_line_start()
+pub fn play_presses(tab: BrowserTab, beats: Int, presses: [(Int, Int)], beat: Int = 450) {
+  start = next_line_start(beat)
   hold_each(tab, start, presses)
-  wait_to_hear(start + (beats + 1) * 450)
+  wait_to_hear(start + (beats + 1) * beat)
 }
 
 pub fn learn(tab: BrowserTab, rhythm: Str) {
   for _ in 0..3 { play(tab, rhythm) }
 }
 
-pub fn sit_out(tab: BrowserTab, rhythm: Str) { play(tab, ".".repeat(rhythm.size)) }
+pub fn sit_out(tab: BrowserTab, rhythm: Str, beat: Int = 450) {
+  play(tab, ".".repeat(rhythm.size), beat: beat)
+}
 
 // Three clean passes, two misses, one clean pass and two more misses. All but the last are sat out.
 pub fn get_stuck(tab: BrowserTab, rhythm: Str, last_try: Str = "") {
@@ -139,3 +141,7 @@ pub fn get_stuck(tab: BrowserTab, rhythm: Str, last_try: Str = "") {
 pub fn heading(tab: BrowserTab) -> Text { tab.texts(css(".prompt h2")).join("") }
 
 pub fn detail(tab: BrowserTab) -> Text { tab.texts(css(".prompt p")).join("") }
+
+pub fn lamps_lit(tab: BrowserTab) -> Int { tab.count(css(".flame")) }
+
+pub fn name_shown(tab: BrowserTab) -> Text { tab.texts(css(".piece")).join("") }

@@ -237,13 +237,14 @@ pub fn Session.conclude(edit self, earliest: Int) -> Bool {
   true
 }
 
-// Begins the round again after a pause, with its whole walk and count.
-pub fn Session.start_round_again(edit self, start: Int) {
-  claim @round == Round { ..old @round, start }
+// Begins the round again after a pause, with its whole walk and count. The pace may be a new one.
+pub fn Session.start_round_again(edit self, start: Int, pace: Pace) {
+  claim @round == Round { ..old @round, start, pace }
   claim @standing == old @standing and @released.is_empty() and @held_since is none
   claim @pieces == old @pieces
 
   @round.start = start
+  @round.pace = pace
   @released = []
   @held_since = none
   @last_pass = none

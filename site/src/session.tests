@@ -85,7 +85,7 @@ test "starting a round again forgets its presses, and repeats its walk" {
   var session = turned_session()
   session.press(session.round.line_start())
   session.release(session.round.line_start() + 80)
-  session.start_round_again(90_000)
+  session.start_round_again(90_000, :steady)
   expect session.round.line_start() == 95_400
   expect session.play(backward) == :clean
 }

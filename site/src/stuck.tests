@@ -5,8 +5,8 @@ import ./cue { Cue, Sound }
 import ./narrator { Narrator }
 import ./pieces { piece_sizes }
 import ./player {
-  FakeNarrator, FakeSpeaker, begin_lesson, being_said, cues, detail, get_stuck, heading, learn,
-  next_line_start, open_game_after, play, play_presses, sit_out, wait_to_hear,
+  FakeNarrator, FakeSpeaker, begin_lesson, being_said, cues, detail, get_stuck, heading, lamps_lit,
+  learn, name_shown, next_line_start, open_game_after, play, play_presses, sit_out, wait_to_hear,
 }
 import ./speaker { Speaker }
 import ./wall { lines }
@@ -30,10 +30,6 @@ fn birds_singing() -> Int {
   start = next_line_start()
   cues(sound => sound is :song(_, _)).count(cue => cue.at >= start)
 }
-
-fn lamps_lit(tab: BrowserTab) -> Int { tab.count(css(".flame")) }
-
-fn name_shown(tab: BrowserTab) -> Text { tab.texts(css(".piece")).join("") }
 
 fn stuck_on_line_eight() -> BrowserTab {
   tab = begin_lesson("Line 8")
@@ -168,17 +164,16 @@ test "a pause keeps the piece, the lamps and the misses, and two misses lead to 
 }
 
 test "a fresh start forgets the piece, the lamps and how often the birds turned back" {
-  control = each("Line 8", "Pace", "Help in pieces")
+  control = each("Line 8", "Help in pieces")
   tab = stuck_on_line_eight()
   if control == "Line 8" {
     tab.click(control)
     expect tab.count(css(".dimmed, .piece")) == 0
   } else {
     // The lesson begins with the other setting, and then again with the first.
-    for pace in ["Gentle", "Steady"] {
-      tab.click("Open settings")
-      if control == "Pace" { tab.type(control, pace) } else { tab.click(control) }
-      tab.click("Done")
+    for _ in 0..2 {
+      for target in ["Open settings", control, "Done"] { tab.click(target) }
+
       tab.press("space")
       expect tab.count(css(".dimmed, .piece")) == 0 and lamps_lit(tab) == 0
     }

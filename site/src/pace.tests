@@ -1,0 +1,139 @@
+// How the page keeps the player's place when the pace is changed in the middle of a lesson.
+import test_tabs { BrowserTab, css, wait }
+import ./cue { Sound }
+import ./narrator { Narrator }
+import ./player {
+  FakeNarrator, FakeSpeaker, begin_first_line, begin_lesson, being_said, cues, detail, get_stuck,
+  heading, hold_each, lamps_lit, learn, name_shown, next_line_start, open_game_after, play,
+  play_presses, sit_out, wait_to_hear,
+}
+import ./speaker { Speaker }
+import ./wall { lines }
+
+with test_tabs, Speaker = FakeSpeaker {}, Narrator = FakeNarrator {}
+
+const gentle = 540
+const brisk = 360
+
+const third_line = "xx.xO-"
+const eighth_line = "O-xx.xxO-x.x"
+
+// Picks a pace and carries on. Returns how many cues had been sent by then, for `times_since`.
+fn choose(tab: BrowserTab, pace: Str) -> Int {
+  tab.click("Open settings")
+  tab.type("Pace", pace)
+  tab.click("Done")
+  mark = Speaker.play.calls.size
+  tab.press("space")
+  mark
+}
+
+// When each sound of a kind that was sent after `mark` is heard, counting from `start`.
+fn times_since(mark: Int, start: Int, is_wanted: fn(Sound) -> Bool) -> List<Int> {
+  cues(_ => true)[mark..].filter(cue => is_wanted(cue.sound)).map(cue => cue.at - start)
+}
+
+// The times of the last `count` beats before a line.
+fn lead_in(count: Int, beat: Int) -> List<Int> { List.filled_by(count, i => (i - count) * beat) }
+
+fn verdicts() -> List<Sound> {
+  cues(sound => sound is :bell(_) | :knock).map(cue => cue.sound)
+}
+
+test "a new pace keeps the lamps, and the interrupted pass begins again unjudged" {
+  tab = begin_lesson("Line 3")
+  for _ in 0..2 { play(tab, third_line) }
+
+  hold_each(tab, next_line_start(), [(0, 90), (450, 540)])
+  mark = choose(tab, "Gentle")
+  start = next_line_start(gentle)
+  expect verdicts() == [:bell(1), :bell(2)] and lamps_lit(tab) == 2
+  expect times_since(mark, start, sound => sound is :step(_) | :clap(_)) == lead_in(4, gentle)
+  expect times_since(mark, start, sound => sound is :song(_, _)) == [0, 540, 1620, 2160]
+  play_presses(tab, 6, [(170, 260), (540, 630), (1620, 1710), (2160, 3000)], beat: gentle)
+  expect verdicts() == [:bell(1), :bell(2), :bell(3)] and heading(tab) == "The birds turn round"
+}
+
+test "a first backward try gets its whole warning at the new pace, and is judged at that" {
+  tab = begin_lesson("Line 3")
+  learn(tab, third_line)
+  wait_to_hear(next_line_start() + 600)
+  mark = choose(tab, "Gentle")
+  start = next_line_start(gentle)
+  expect times_since(mark, start, sound => sound is :step(_)) == lead_in(12, gentle)[..8]
+  expect times_since(mark, start, sound => sound is :stamp(_)) == lead_in(4, gentle)
+  expect tab.is_visible("Rest, then tap")
+  play_presses(tab, 6, [(0, 700), (900, 990), (1800, 1890), (2250, 2340)], beat: gentle)
+  play_presses(tab, 6, [(0, 800), (1080, 1170), (2160, 2250), (2700, 2790)], beat: gentle)
+  expect verdicts()[3..] == [:knock, :bell(4)]
+  wait(12s)
+  answer = times_since(mark, 0, sound => sound is :song(_, _))[0]
+  expect times_since(mark, answer, sound => sound is :song(_, _)) == [0, 1080, 2160, 2700]
+  expect times_since(mark, answer + 8 * gentle, sound => sound is :flute(_))
+    == [0, 1080, 2160, 2700]
+}
+
+test "a second backward try is still the second at a new pace, and has only its count" {
+  tab = begin_lesson("Line 3")
+  learn(tab, third_line)
+  sit_out(tab, third_line)
+  wait_to_hear(next_line_start() + 600)
+  mark = choose(tab, "Brisk")
+  start = next_line_start(brisk)
+  expect times_since(mark, start, sound => sound is :stamp(_)) == lead_in(4, brisk)
+  expect times_since(mark, start, sound => sound is :step(_)).is_empty()
+  play_presses(tab, 6, [(0, 560), (720, 810), (1570, 1660), (1800, 1890)], beat: brisk)
+  expect verdicts()[3..] == [:knock]
+  expect being_said() == "Third was late. They turn back. Play along."
+  expect times_since(mark, next_line_start(brisk), sound => sound is :step(_))
+    == lead_in(12, brisk)[..8]
+}
+
+test "a new pace keeps the piece, and the pieces go on from there" {
+  tab = begin_lesson("Line 8")
+  get_stuck(tab, eighth_line)
+  for rhythm in ["O-x.x", "x.xO-"] { play(tab, rhythm) }
+
+  wait(2s)
+  mark = choose(tab, "Gentle")
+  start = next_line_start(gentle)
+  expect name_shown(tab) == "Last five birds"
+  expect tab.count(css(".bird.dimmed")) == 3 and lamps_lit(tab) == 2
+  expect times_since(mark, start, sound => sound is :step(_)) == lead_in(12, gentle)[..8]
+  expect times_since(mark, start, sound => sound is :clap(_)) == lead_in(4, gentle)
+  expect times_since(mark, start, sound => sound is :song(_, _)) == [0, 540, 1080, 2160, 3240]
+  play(tab, "xxO-x.x", beat: gentle)
+  expect heading(tab) == "The birds turn round"
+  backward = [(0, 90), (1080, 1170), (1620, 2420), (2700, 2790), (3240, 3330)]
+  play_presses(tab, 7, backward, beat: gentle)
+  expect being_said() == "Good. Last seven birds. Play along."
+}
+
+test "two changes in one pass keep how often the birds have turned back" {
+  tab = begin_lesson("Line 8")
+  learn(tab, eighth_line)
+  for _ in 0..2 { sit_out(tab, eighth_line) }
+
+  _ = choose(tab, "Brisk")
+  wait_to_hear(next_line_start(brisk) + 600)
+  _ = choose(tab, "Gentle")
+  play(tab, eighth_line, beat: gentle)
+  for _ in 0..2 { sit_out(tab, eighth_line, beat: gentle) }
+
+  expect being_said() == "Last three birds. Play along."
+}
+
+test "a new pace and a change to help in pieces together start the lesson afresh" {
+  tab = begin_lesson("Line 8")
+  get_stuck(tab, eighth_line)
+  expect name_shown(tab) == "Last three birds"
+  tab.click("Open settings")
+  tab.type("Pace", "Gentle")
+  for target in ["Help in pieces", "Done"] { tab.click(target) }
+
+  mark = Speaker.play.calls.size
+  tab.press("space")
+  expect times_since(mark, next_line_start(gentle), sound => sound is :song(_, _))
+    == [0, 1080, 1620, 2700, 3240, 3780, 4860, 5940]
+  expect lamps_lit(tab) == 0 and tab.count(css(".dimmed, .piece")) == 0
+}
