@@ -137,3 +137,98 @@ test "a new pace and a change to help in pieces together start the lesson afresh
     == [0, 1080, 1620, 2700, 3240, 3780, 4860, 5940]
   expect lamps_lit(tab) == 0 and tab.count(css(".dimmed, .piece")) == 0
 }
+
+test "the birds' answer or the melody begins again at a new pace, and the lesson still ends" {
+  (stage, since_the_try, songs) =
+    each(("That’s it", 1s, [0, 360, 720].list()), ("The hidden melody", 4s, List<Int>()))
+  tab = begin_first_line()
+  learn(tab, "O-xx")
+  play(tab, "xxO-")
+  wait(since_the_try)
+  expect heading(tab) == stage
+  mark = choose(tab, "Brisk")
+  start = times_since(mark, 0, _ => true)[0]
+  expect heading(tab) == stage
+  wait(6s)
+  expect times_since(mark, start, sound => sound is :song(_, _)) == songs
+  melody = if songs.is_empty() { start } else { start + 6 * brisk }
+  expect times_since(mark, melody, sound => sound is :flute(_)) == [0, 360, 720]
+  expect heading(tab) == "You turned it" and tab.is_visible("Line 1, passed")
+}
+
+test "the morning song begins its line again at a new pace, and the others follow at that" {
+  tab = open_game_after(List.filled_by(8, i => "line-{i + 1}"))
+  tab.click("The morning song")
+  tab.press("space")
+  wait(8500ms)
+  expect heading(tab) == lines[2].turned
+  mark = choose(tab, "Brisk")
+  expect heading(tab) == lines[2].turned and tab.count(css("nav .passed")) == 8
+  wait(30s)
+
+  // Lines 3 to 8 backward, each with its breath.
+  song = "O-x.xx..O-xxx.xO-..xx.xO-O-...xxxO-xxO-..O-x.xO-x.x..x.xO-xx.xxO-"
+  notes = List.filled_by(song.size, i => i).filter(i => song[i] is 'O' | 'x')
+  start = times_since(mark, 0, _ => true)[0]
+  expect times_since(mark, start, sound => sound is :flute(_)) == notes.map(i => i * brisk)
+  expect heading(tab) == "The whole wall, from its other end"
+}
+
+test "a duet's echo is still the player's own pass, at whatever pace the duet has come to" {
+  tab = open_game_after(["line-5"])
+  tab.click("Duet on line 5")
+  tab.press("space")
+  for _ in 0..2 { play(tab, "O-O-x.xx") }
+
+  play_presses(tab, 8, [(-33, 700), (901, 1602), (1853, 1944), (2700, 2791), (3252, 3343)])
+  for (pace, beat, before_the_end) in [
+    ("Brisk", brisk, [(-26, 560), (721, 1282), (1482, 1555), (2160, 2233), (2602, 2674)]),
+    ("Steady", 450, [(-33, 700), (901, 1602), (1853, 1944), (2700, 2791), (3252, 3343)]),
+    ("Gentle", gentle, [(-40, 840), (1081, 1922), (2224, 2333), (3240, 3349), (3902, 4012)]),
+  ] {
+    mark = choose(tab, pace)
+    end = next_line_start(beat) + 8 * beat
+    echoes = cues(_ => true)[mark..].filter(cue => cue.sound is :echo(_))
+    expect echoes.map(cue => (end - cue.at - cue.length, end - cue.at)) == before_the_end.list()
+    expect heading(tab) == "One row turns round" and tab.count(css(".lower .ink.good")) == 5
+  }
+
+  play(tab, "O-O-x.xx", beat: gentle)
+  expect heading(tab) == "Both ways at once"
+  mark = choose(tab, "Brisk")
+  start = times_since(mark, 0, _ => true)[0]
+  expect times_since(mark, start, sound => sound is :song(_, _)) == [0, 720, 1440, 2160, 2520]
+  wait(5s)
+  expect heading(tab) == "You met yourself coming back"
+}
+
+test "a pass that is recorded after a new pace comes back just as it was played" {
+  tab = open_game_after(["line-5"])
+  tab.click("Duet on line 5")
+  tab.press("space")
+  for _ in 0..2 { play(tab, "O-O-x.xx") }
+
+  mark = choose(tab, "Gentle")
+  presses = [(-33, 800), (1081, 1902), (2223, 2314), (3240, 3331), (3902, 3993)]
+  play_presses(tab, 8, presses, beat: gentle)
+  end = next_line_start(gentle) + 8 * gentle
+  echoes = cues(_ => true)[mark..].filter(cue => cue.sound is :echo(_))
+  expect echoes.map(cue => (end - cue.at - cue.length, end - cue.at)) == presses.list()
+}
+
+test "a whole pass that is interrupted before its verdict neither wins nor loses anything" {
+  (presses, pace, beat) = each(
+    ([(0, 90), (450, 540), (900, 1600)].list(), "Gentle", gentle),
+    ([(0, 90)].list(), "Brisk", brisk),
+  )
+  tab = begin_first_line()
+  learn(tab, "O-xx")
+  start = next_line_start()
+  hold_each(tab, start, presses)
+  wait_to_hear(start + 2000)
+  _ = choose(tab, pace)
+  expect heading(tab) == "The birds turn round"
+  sit_out(tab, "O-xx", beat: beat)
+  expect heading(tab) == "Once more, backward" and verdicts().size == 3
+  expect tab.stored(:local, "progress") is none
+}
