@@ -125,7 +125,7 @@ fn standing_still(session: Session) -> Prompt {
 }
 
 fn playing(heading: Str, remark: Remark) -> Prompt {
-  Prompt { heading, detail: remark.shown, spoken: remark.spoken }
+  Prompt { heading, detail: "{remark.shown} {remark.advice}".trim(), spoken: remark.spoken }
 }
 
 fn listening(heading: Str, detail: Str) -> Prompt { Prompt { heading, detail, key_does: "Listen" } }

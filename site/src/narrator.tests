@@ -74,10 +74,16 @@ test "a spoken slip names the same note as the written one" {
 test "a try that was played forward is a miss, and is told so even as the birds turn back" {
   tab = begin_lesson("Line 3")
   learn(tab, "xx.xO-")
-  for i, words in ["That was forward.", "That was forward. They turn back. Play along."] {
+  for i, (words, shown) in [
+    ("That was forward.", "That was forward. Begin from the other end."),
+    (
+      "That was forward. They turn back. Play along.",
+      "That was forward. Play it their way once more.",
+    ),
+  ] {
     play_presses(tab, 6, [(0, 90), (450, 540), (1350, 1440), (1800, 2500)])
     expect cues(sound => sound == :knock).size == i + 1 and being_said() == words
-    expect detail(tab).starts_with("That was forward. Begin from the other end.")
+    expect detail(tab) == shown
   }
 }
 

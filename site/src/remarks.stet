@@ -5,15 +5,17 @@ import ./judge { Fault, verdict_on }
 import ./round { Round }
 import ./session { Pass }
 
-// `spoken` is short enough to fit between two passes.
-pub data Remark { shown: Text, spoken: Text = "" }
+// `advice` is shown too, unless the birds are turning back, which would make it wrong. `spoken` is
+// short enough to fit between two passes.
+pub data Remark { shown: Text, advice: Text = "", spoken: Text = "" }
 
 const ordinals = ["first", "second", "third", "fourth", "fifth", "sixth", "seventh", "eighth"]
 
 pub fn remark_on(pass: Pass, lamps: Int) -> Remark? {
   if was_forward(pass) {
     return Remark {
-      shown: "That was forward. Begin from the other end.",
+      shown: "That was forward.",
+      advice: "Begin from the other end.",
       spoken: "That was forward.",
     }
   }

@@ -51,7 +51,8 @@ test "each kind of slip has its own spoken words" {
 
 test "only a backward try that would have been clean forward is told so" {
   forward = [(0, 90), (450, 540), (1350, 1440), (1800, 2500)]
-  expect shown_after(:backward, forward) == "That was forward. Begin from the other end."
+  expect shown_after(:backward, forward) == "That was forward."
+  expect remark_after(:backward, forward)?.advice == "Begin from the other end."
   expect remark_after(:backward, forward[..3])?.spoken == "Hold the first."
   expect remark_after(:backward, forward[..3] + [(1951, 2500)])?.spoken == "Hold the first."
   for phase in [Phase.along, Phase.duet] { expect remark_after(phase, forward)?.spoken == "" }
