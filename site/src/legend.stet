@@ -11,6 +11,9 @@ table how_to_play(bird: Bird, facing: Facing) -> Str {
 }
 
 pub view Legend() {
+  // A turned bird is mirrored about the middle of its picture.
+  turn = if game.way_to_play == :right { "translate(25 0) scale(-1 1)" } else { "scale(1 1)" }
+
   <div class="legend">
     for bird in Bird.all {
       <button
@@ -23,7 +26,9 @@ pub view Legend() {
           if event.click_count > 0 { Window.focus("key") }
         }
       >
-        <svg viewBox="-80 -185 185 190" aria-hidden="true"><Carving bird={bird}/></svg>
+        <svg viewBox="-80 -185 185 190" aria-hidden="true">
+          <g transform={turn}><Carving bird={bird}/></g>
+        </svg>
         <span>
           <strong>{bird.title}</strong><small>{how_to_play(bird, game.way_to_play)}</small>
         </span>

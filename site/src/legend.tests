@@ -1,7 +1,8 @@
 import test_tabs { BrowserTab, css, wait }
 import ./narrator { Narrator }
 import ./player {
-  FakeNarrator, FakeSpeaker, heading, learn, next_line_start, open_game_after, play, wait_to_hear,
+  FakeNarrator, FakeSpeaker, heading, learn, next_line_start, open_game_after, play, play_presses,
+  wait_to_hear,
 }
 import ./speaker { Speaker }
 
@@ -10,9 +11,14 @@ with test_tabs, Speaker = FakeSpeaker {}, Narrator = FakeNarrator {}
 const tap_first = "Tap, then rest"
 const rest_first = "Rest, then tap"
 
+fn facing_right(tab: BrowserTab) -> Int {
+  tab.count(css(".legend [transform$='scale(-1 1)'] > .carving"))
+}
+
 fn expect_legend(tab: BrowserTab, stage: Str, vulture: Str) {
   expect heading(tab) == stage
   expect tab.texts(css(".legend small")) == ["Hold for two beats", "Tap", vulture]
+  expect facing_right(tab) == if vulture == rest_first { 3 } else { 0 }
 }
 
 fn begin(title: Str) -> BrowserTab {
@@ -80,9 +86,24 @@ test "the legend stays turned through a lesson's ending, until the next is opene
   expect_legend(tab, "Line 2", tap_first)
 }
 
-test "the legend turns back when a setting begins the lesson afresh" {
+test "the legend's pictures face right after one try that was played forward, and left after two" {
+  tab = begin("Line 3, passed")
+  learn(tab, "xx.xO-")
+  forward = [(0, 90), (450, 540), (1350, 1440), (1800, 2500)]
+  play_presses(tab, 6, forward)
+  expect_legend(tab, "Once more, backward", rest_first)
+  play_presses(tab, 6, forward)
+  expect_legend(tab, "The birds turn back", tap_first)
+}
+
+test "the legend stays turned at a new pace, but turns back when the lesson begins afresh" {
   tab = begin("Line 1, passed")
   learn(tab, "O-xx")
+  tab.click("Open settings")
+  tab.type("Pace", "Gentle")
+  tab.click("Done")
+  tab.press("space")
+  expect_legend(tab, "The birds turn round", rest_first)
   tab.click("Open settings")
   tab.click("Help in pieces")
   tab.click("Done")
@@ -99,7 +120,7 @@ test "the legend never changes in a duet, or in the morning song" {
   )
   tab = begin(title)
   always(
-    () => tab.texts(css(".legend small"))[2] == tap_first,
+    () => tab.texts(css(".legend small"))[2] == tap_first and facing_right(tab) == 0,
     () => {
       for _ in 0..passes { play(tab, "O-O-x.xx") }
       wait(1m)
