@@ -2,9 +2,9 @@
 import ./birds { Row, beats_in }
 import ./cue { Cue, Pan, Sound, pan_of }
 import ./duet
-import ./judge { Span }
+import ./judge { Span, verdict_on }
 import ./melody
-import ./round { Round, count_beats, walk_beats }
+import ./round { Round, count_beats, exact_playing_is_clean, walk_beats }
 
 // The birds walk off to the left, shuffle round there, and file back across.
 const walk_pans: [Pan; 8] = [15, -15, -45, -70, -70, -40, 0, 40]
@@ -78,6 +78,25 @@ pub proof fn a_backward_try_gives_no_hint(round: Round, other_row: Row) {
   require round.phase == :backward and beats_in(other_row) == beats_in(round.row)
 
   claim cues_for(round) == cues_for(Round { ..round, row: other_row })
+}
+
+// Nobody is counted in at one pace and judged at another. Whoever takes their beat from the last
+// two claps or stamps, and plays the line to that, is clean.
+pub proof fn playing_to_the_count_is_clean(round: Round, presses: [Span]) {
+  require round.phase.is_played and presses.size == round.row.size
+
+  spec last = if round.has_walk() { 13 } else { 3 }
+  claim if cues_for(round) returns cues {
+    beat = cues[last].at - cues[last - 1].at
+    start = cues[last].at + beat - round.line_start()
+    follows_the_count = every i, note in round.notes() {
+      presses[i].from == start + note.start * beat and presses[i].to == start + note.end() * beat
+    }
+
+    if follows_the_count { verdict_on(presses, round.targets(), round.pace) == :clean }
+  }
+
+  exact_playing_is_clean(round)
 }
 
 spec fn is_ahead_by(cue: Cue, beats: Int, round: Round) -> Bool {

@@ -71,6 +71,8 @@ pub fn Session.new(
 
 // The song goes straight on from each line's melody to the next one's.
 pub fn Session.next_verse(self, earliest: Int) -> Session? {
+  claim if result is some(verse) { verse.round.pace == @round.pace }
+
   if @kind != :song { return none }
   next = try lines.get((try lines.find(@line)) + 1)
   start = @round.followed_by(:melody, earliest).start
@@ -241,7 +243,11 @@ pub fn Session.conclude(edit self, earliest: Int) -> Bool {
 pub fn Session.start_round_again(edit self, start: Int, pace: Pace) {
   claim @round == Round { ..old @round, start, pace }
   claim @standing == old @standing and @released.is_empty() and @held_since is none
-  claim @pieces == old @pieces
+  claim @pieces == old @pieces and @line == old @line and @kind == old @kind
+  claim @helps_in_pieces == old @helps_in_pieces
+
+  // The pass that was interrupted gets no bell or knock.
+  claim @verdict_cue() is none
 
   @round.start = start
   @round.pace = pace

@@ -94,3 +94,34 @@ test "the pipe takes the pitch of the nearest bird" {
   session = Session(:solo, lines[0], :steady, 0)
   expect [1700, 2600, 3200].map(heard => session.pipe_pitch(heard)) == [:high_do, :la, :sol]
 }
+
+// A pass may first be broken off, after it has been played perfectly, for each of some new paces.
+data Step { new_paces: List<Pace>, is_clean: Bool }
+
+fn Session.play_exactly(edit self) {
+  for note in @round.targets() {
+    @press(@round.line_start() + note.from)
+    @release(@round.line_start() + note.to)
+  }
+}
+
+test "a lesson takes the same course however often the pace changes" (steps: List<Step>) {
+  var steady = Session(each(Kind.solo, Kind.duet), lines[7], :steady, 0)
+  var changing = copy steady
+  for step in steps {
+    for pace in step.new_paces {
+      changing.play_exactly()
+      changing.start_round_again(changing.round.end(), pace)
+      expect changing.round.pace == pace
+    }
+
+    if step.is_clean {
+      steady.play_exactly()
+      changing.play_exactly()
+    }
+
+    expect changing.conclude(0) == steady.conclude(0)
+    expect changing.standing == steady.standing and changing.round.row == steady.round.row
+    expect changing.round.has_walk() == steady.round.has_walk()
+  }
+}
