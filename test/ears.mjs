@@ -220,6 +220,31 @@ test("a duet's echo is heard where each press falls when the line is run backwar
   assert.ok(Math.max(...bends) - Math.min(...bends) > 0.2, "The echo doesn't waver");
 });
 
+test("after a new pace, a duet's warning and echo are heard at it, and it is judged", async (t) => {
+  const game = await openGame(t, { stored: { progress: { passed: ["line-5"] } } });
+  const presses = [[100, 700], [860, 1600], [1800, 2000], [2650, 2800], [3250, 3400]];
+  await game.waitToHear((await learn(game, await game.begin("Duet on line 5"), presses, 8)) + beat);
+  await game.choosePace("gentle");
+  await assertFallsSilent(game);
+
+  // What `countIn` takes for the first of four claps is the first of eight footsteps.
+  const gentle = 540;
+  const walk = (await game.countIn()) - 4 * beat;
+  const [duet, end] = [walk + 12 * gentle, walk + 20 * gentle];
+  const stretched = presses.map((press) => press.map((time) => (time * gentle) / beat));
+  const heard = await game.listen(walk - 200, end + gentle);
+  assertNear(heard.strikes(walk - 100, duet - gentle / 2, left), range(walk, duet, gentle), 6);
+  for (const [i, note] of [0, 4, 7, 9, 12].entries()) {
+    const [from, to] = stretched[i];
+    assertNear(heard.spanOf(note, duet, end + gentle / 2), [end - to - 50, end - from], 15);
+  }
+
+  // That try was sat out, so that only the echo was heard.
+  await game.play(end + 6 * gentle, stretched);
+  await game.waitToHear(end + 15 * gentle);
+  assert.equal(await game.heading(), "Both ways at once");
+});
+
 // Half a second is left for the room's echo to die away.
 async function assertFallsSilent(game) {
   const now = await game.now();

@@ -123,6 +123,16 @@ export function setUpStudio({ latency = 0, hasTimestamp = true, stored = {}, tap
       await nextFrame();
     },
 
+    async choosePace(pace) {
+      await studio.click("Open settings");
+      const select = document.querySelector(`[aria-label="Pace"]`);
+      select.value = pace;
+      for (const type of ["input", "change"]) select.dispatchEvent(new Event(type, { bubbles: true }));
+      await nextFrame();
+      document.querySelector("dialog .primary").click();
+      await nextFrame();
+    },
+
     async loseFocus() {
       dispatchEvent(new FocusEvent("blur"));
       await nextFrame();
