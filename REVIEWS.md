@@ -1,5 +1,66 @@
 # Reviews
 
+## 2027-01-08, second review, of 70f8586
+
+Three more small bugs. I found no panic, no lost save, and no pass that was wrongly called clean or a
+slip. I looked where the review below didn't, and didn't try its findings again. The code hasn't changed
+since. Each bug was seen in the built page, in Chromium, in real time, with its own key and touch events.
+
+### Bugs, worst first
+
+**1. Coming in a beat early is called "a press too many", even with too few presses.**
+- Input: line 1, steady. Come in on the fourth clap: -450–250, 450–540 and 900–990. Or make only the
+  first of those presses. Or start on time and hurry the owl: 0–500, 580–670 and 1030–1120. It happens
+  backward too: on line 3, -450–225, 450–540, 1350–1440 and 1800–1890.
+- Right: a knock, and a remark that is true, such as "First was early." None of these passes has more
+  presses than the line has notes, and README.md says that the guide says which note slipped.
+- Seen: each shows "That was a press too many.", and the guide says "Too many." A player whose eyes are
+  shut is told nothing else, so would mend it by leaving out a note.
+
+**2. On a small upright phone, the birds' heads and the piece's name are off the screen.**
+- Input: by touch, at 375 by 553, choose line 3 and tap the key. Play three clean passes, sit out two
+  tries, play one clean pass, and sit out two more.
+- Right: the birds and "Last two birds" are in sight. README.md says that the name is, on a phone,
+  upright or sideways, and the owner called it a fault when a sideways phone lost its birds.
+- Seen: the page scrolls itself down 270 pixels, on loading and on opening a lesson. Only the birds'
+  lower halves show, and Pause and Settings cover most of what is left of the last one. The name is 79
+  pixels above the screen. A swipe can't bring them back without a pause, since it is a note. The birds
+  are also cut off at 360 by 560 and 320 by 568, and in a window of 960 by 490, but not at 360 by 640.
+
+**3. "Measure the delay" turns a very long delay into the shortest one.**
+- Input: in Settings, begin measuring, and tap 620 ms after each of the ten claps. Then play line 1 just
+  as late. Few speakers are that slow, so this is the least likely of the three.
+- Right: 500 ms, the most that can be set, as taps that are 550 ms late get. Or a refusal. With 500 set
+  by hand, that playing is clean.
+- Seen: "Set to -100 ms." is shown and saved. The same playing then gets "You missed the first note".
+
+### For the owner to decide
+
+- **Scrolling Settings can change the sound delay.** At 844 by 390, a swipe upward that began on the
+  middle of the slider scrolled the dialog, and also saved a delay of 200 ms. Exact playing was then
+  "early". That is how Chromium's sliders work, but this one decides whether any pass can be clean.
+- **Tapping Pause again can throw the lesson away.** At 360 by 640 and 375 by 635, Pause floats over the
+  lessons during play, and moves away once it is tapped. A tap on the same spot a second later opened
+  line 6, and line 1's lamp was lost. A quick double tap did no harm.
+- **Measuring the delay is hard with eyes shut.** Its result is never spoken. Pressing Done two seconds
+  after the last clap, with all ten tapped, drops the measurement without a word. And a click with no
+  press before it, as assistive software may send, doesn't start it.
+- **At 568 by 270, the legend is printed over the guide's words** as the first duet opens. They are
+  clear of each other at 568 by 320 and 640 by 280.
+
+### Tried, and found right
+
+- The whole game from a first visit, by the space bar alone: eight lines, three duets, the song and three
+  of the quarry's lines. That was brisk, with one speaker and ears only, and each press up to a fifth of
+  a beat out. Every pass was clean and every lesson was saved. No sound was sent more than 30 ms late,
+  the loudest sample was under half of full scale, and the script's memory didn't grow.
+- Line 8, brisk, with the processor slowed four times and ten times.
+- Sound that is suspended for six seconds before a backward try. The game waits, and after a pause and
+  carrying on, that try is still there to be passed.
+- The space bar after a click on the disabled legend, and after a double click on Pause. Closing Settings
+  by a click or a tap outside it doesn't carry on by mistake.
+- Measuring delays of 200 and 550 ms. Windows of 1280 by 551, 1366 by 625, 768 by 950 and 2560 by 1300.
+
 ## 2027-01-08, of 41e4276
 
 Three small bugs, all in what the guide tells the player. I found no lost progress and no panic, and
