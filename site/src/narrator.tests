@@ -99,3 +99,31 @@ test "a duet's last slip is said before its row turns back, and not over the lin
   wait_to_hear(next_line_start() - 700)
   expect being_said() == ""
 }
+
+test "a pass with no more presses than notes is told which was early, and not that it had too many" {
+  first = ("You were early on the first note, the owl’s.", "First was early.")
+  (presses, (shown, spoken)) = each(
+    ([(-450, 250), (450, 540), (900, 990)].list(), first),
+    ([(-450, 250)].list(), first),
+    (
+      [(0, 500), (580, 670), (1030, 1120)].list(),
+      ("You were early on the second note, the quail chick’s.", "Second was early."),
+    ),
+    (
+      [(0, 700), (900, 990), (1350, 1440), (1600, 1690)].list(),
+      ("That was a press too many.", "Too many."),
+    ),
+  )
+  tab = begin_first_line()
+  play_presses(tab, 4, presses)
+  expect detail(tab) == shown and being_said() == spoken
+  expect cues(sound => sound == :knock).size == 1
+}
+
+test "a backward try that comes in on the last stamp is early" {
+  tab = begin_lesson("Line 3")
+  learn(tab, "xx.xO-")
+  play_presses(tab, 6, [(-450, 225), (450, 540), (1350, 1440), (1800, 1890)])
+  expect detail(tab) == "You were early on the first note, the owl’s."
+  expect being_said() == "First was early." and cues(sound => sound == :knock).size == 1
+}
