@@ -12,6 +12,8 @@ pub data Remark { shown: Text, advice: Text = "", spoken: Text = "" }
 const ordinals = ["first", "second", "third", "fourth", "fifth", "sixth", "seventh", "eighth"]
 
 pub fn remark_on(pass: Pass, lamps: Int) -> Remark? {
+  claim if result?.spoken == "Too many." { pass.presses.size > pass.round.row.size }
+
   if was_forward(pass) {
     return Remark {
       shown: "That was forward.",
