@@ -1,5 +1,4 @@
 // What the guide says about a pass through the line.
-import ./birds { Bird }
 import ./course { lamps_to_light }
 import ./judge { Fault, verdict_on }
 import ./round { Round }
@@ -26,8 +25,10 @@ pub fn remark_on(pass: Pass, lamps: Int) -> Remark? {
     :listened => none
     :clean if pass.round.phase == :backward => Remark { shown: "Good.", spoken: "Good." }
     :clean => Remark { shown: "Clean. {lamps_to_light - lamps} more, and the birds will turn." }
-    :slipped(note, fault) => on_slip(ordinals[note], pass.round.notes()[note].bird, fault)
+    :slipped(note, fault) => on_slip(pass, note, fault)
     :extra(note) if is_in_rest(pass, note) => on_rest(pass)
+    // With no press to spare, the one that came before this note was meant for it.
+    :extra(note) if pass.presses.size <= pass.round.row.size => on_slip(pass, note, :early)
     :extra(_) => Remark { shown: "That was a press too many.", spoken: "Too many." }
   }
 }
@@ -38,8 +39,9 @@ fn was_forward(pass: Pass) -> Bool {
   pass.round.phase == :backward and verdict_on(pass.presses, along.targets(), along.pace) == :clean
 }
 
-fn on_slip(ordinal: Str, bird: Bird, fault: Fault) -> Remark {
-  note = "{ordinal} note, the {bird.title}’s"
+fn on_slip(pass: Pass, index: Int, fault: Fault) -> Remark {
+  ordinal = ordinals[index]
+  note = "{ordinal} note, the {pass.round.notes()[index].bird.title}’s"
   capitalized = "{ordinal[..1].upper_ascii()}{ordinal[1..]}"
   match fault {
     :missed => Remark { shown: "You missed the {note}.", spoken: "Missed the {ordinal}." }

@@ -29,7 +29,14 @@ test "a press in a rest is told from any other extra press" {
     == "Leave a rest after the vulture’s rasp."
   expect shown_after(:backward, [(0, 700), (900, 950), (1350, 1400)])
     == "The vulture’s rest now comes before its rasp."
-  expect shown_after(:along, [(0, 80), (450, 500), (600, 650)]) == "That was a press too many."
+  expect shown_after(:along, [(0, 80), (450, 500), (600, 650), (1350, 1400), (1800, 2500)])
+    == "That was a press too many."
+}
+
+test "a press long before its note is early, unless there are more presses than notes" {
+  early = "You were early on the third note, the quail chick’s."
+  expect shown_after(:along, [(0, 80), (450, 500), (600, 650)]) == early
+  expect shown_after(:along, [(0, 80), (450, 500), (600, 650), (1800, 2500)]) == early
 }
 
 test "a clean pass says how many are left, and listening gets no remark" {
@@ -43,7 +50,9 @@ test "each kind of slip has its own spoken words" {
   expect remark_after(:along, [(200, 280)])?.spoken == "First was late."
   expect remark_after(:along, [(0, 80)])?.spoken == "Missed the second."
   expect remark_after(:along, [(0, 700)])?.spoken == "First too long."
-  expect remark_after(:along, [(0, 80), (100, 140)])?.spoken == "Too many."
+  expect remark_after(:along, [(0, 80), (100, 140)])?.spoken == "Second was early."
+  expect remark_after(:along, [(0, 80), (100, 140), (450, 500), (1350, 1400), (1800, 2500)])?.spoken
+    == "Too many."
   expect remark_after(:along, [(0, 80), (450, 500), (900, 950)])?.spoken == "Mind the rest."
   expect remark_after(:backward, [(0, 80)])?.spoken == "Hold the first."
   expect remark_after(:backward, [(0, 700), (900, 950), (1350, 1400)])?.spoken == "Rest, then rasp."
