@@ -96,6 +96,7 @@ test "a duet's last slip is said before its row turns back, and not over the lin
   for _ in 0..2 { play(tab, "O-O-xxxx") }
 
   expect being_said() == "Mind the rest. They turn back. Play along."
+  expect detail(tab) == "Leave a rest after the vulture’s rasp. Play it their way once more."
   wait_to_hear(next_line_start() - 700)
   expect being_said() == ""
 }
@@ -126,4 +127,20 @@ test "a backward try that comes in on the last stamp is early" {
   play_presses(tab, 6, [(-450, 225), (450, 540), (1350, 1440), (1800, 1890)])
   expect detail(tab) == "You were early on the first note, the owl’s."
   expect being_said() == "First was early." and cues(sound => sound == :knock).size == 1
+}
+
+test "the vulture's turned rule is given after a first try, and not as the birds turn back" {
+  rest_after_rasp = [(0, 675), (900, 990), (1350, 1440), (2250, 2340)]
+  tab = begin_lesson("Line 3")
+  for _ in 0..2 { play(tab, "xx.xO-") }
+
+  for news in ["They turn back.", "Last two birds."] {
+    play(tab, "xx.xO-")
+    play_presses(tab, 6, rest_after_rasp)
+    expect detail(tab) == "The vulture’s rest now comes before its rasp."
+    expect being_said() == "Rest, then rasp."
+    play_presses(tab, 6, rest_after_rasp)
+    expect detail(tab) == "You played in the vulture’s rest. Play it their way once more."
+    expect being_said() == "Mind the rest. {news} Play along."
+  }
 }
