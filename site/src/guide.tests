@@ -1,4 +1,5 @@
 // Plays generated passes, and holds the guide's words against the presses and what comes next.
+import ./birds { Facing }
 import ./course { Kind }
 import ./judge { Pace, Span }
 import ./lessons { lessons }
@@ -115,5 +116,25 @@ test "what the guide says of a slip is true of that pass" (line: Index, pace: Pa
     pass = session.last_pass else panic("a knock is for a pass")
     first_sentence = prompt_for(:playing(session), lessons[0]).spoken.cut('.').0
     expect true_remarks(pass).has("{first_sentence}.")
+  }
+}
+
+// Words that tell the player how to play, and the way of facing for which they are right.
+const directions: List<(Text, Facing)> = [
+  ("rest after", :left), ("play along", :left), ("their way", :left), ("play forward", :left),
+  ("line forward", :left), ("before its rasp", :right), ("rest, then", :right),
+  ("other end", :right), ("once more, backward", :right),
+]
+
+test "the guide directs the player only for the way that they have to play next" (
+  line: Index,
+  slips: Slips,
+) {
+  for session in after_slips(each(Kind.solo, Kind.duet), line, :steady, slips) {
+    Prompt { heading, detail, spoken, .. } = prompt_for(:playing(session), lessons[0])
+    all_words = "{heading} {detail} {spoken}".lower_ascii()
+    for (words, facing) in directions {
+      if all_words.contains(words) { expect facing == session.round.phase.facing }
+    }
   }
 }
