@@ -125,11 +125,9 @@ fn standing_still(session: Session) -> Prompt {
 }
 
 fn playing(heading: Str, remark: Remark) -> Prompt {
-  Prompt { heading, detail: "{remark.shown} {remark.advice}".trim(), spoken: remark.spoken }
+  Prompt { heading, detail: remark.shown, spoken: remark.spoken }
 }
 
 fn listening(heading: Str, detail: Str) -> Prompt { Prompt { heading, detail, key_does: "Listen" } }
 
-fn latest_remark(session: Session) -> Remark? {
-  remark_on(try session.last_pass, session.standing.lamps)
-}
+fn latest_remark(session: Session) -> Remark? { remark_on(try session.last_pass, session.standing) }

@@ -1,32 +1,33 @@
 // What the guide says about a pass through the line.
-import ./course { lamps_to_light }
+import ./birds { Facing }
+import ./course { Standing, lamps_to_light }
 import ./judge { Fault, verdict_on }
 import ./round { Round }
 import ./session { Pass }
 
-// `advice` is shown too, unless the birds are turning back, which would make it wrong. `spoken` is
-// short enough to fit between two passes.
-pub data Remark { shown: Text, advice: Text = "", spoken: Text = "" }
+// `spoken` is short enough to fit between two passes.
+pub data Remark { shown: Text, spoken: Text = "" }
 
 const ordinals = ["first", "second", "third", "fourth", "fifth", "sixth", "seventh", "eighth"]
 
-pub fn remark_on(pass: Pass, lamps: Int) -> Remark? {
+// `next` is where the pass has left the player, since any advice is for the pass to come.
+pub fn remark_on(pass: Pass, next: Standing) -> Remark? {
   claim if result?.spoken == "Too many." { pass.presses.size > pass.round.row.size }
+  claim if result?.spoken == "Rest, then rasp." { next.phase.facing == :right }
 
   if was_forward(pass) {
-    return Remark {
-      shown: "That was forward.",
-      advice: "Begin from the other end.",
-      spoken: "That was forward.",
-    }
+    advice = if next.phase.facing == :right { " Begin from the other end." } else { "" }
+    return Remark { shown: "That was forward.{advice}", spoken: "That was forward." }
   }
 
   match pass.verdict {
     :listened => none
     :clean if pass.round.phase == :backward => Remark { shown: "Good.", spoken: "Good." }
-    :clean => Remark { shown: "Clean. {lamps_to_light - lamps} more, and the birds will turn." }
+    :clean => Remark {
+      shown: "Clean. {lamps_to_light - next.lamps} more, and the birds will turn.",
+    }
     :slipped(note, fault) => on_slip(pass, note, fault)
-    :extra(note) if is_in_rest(pass, note) => on_rest(pass)
+    :extra(note) if is_in_rest(pass, note) => on_rest(pass.round.phase.facing, next.phase.facing)
     // With no press to spare, the one that came before this note was meant for it.
     :extra(note) if pass.presses.size <= pass.round.row.size => on_slip(pass, note, :early)
     :extra(_) => Remark { shown: "That was a press too many.", spoken: "Too many." }
@@ -52,11 +53,20 @@ fn on_slip(pass: Pass, index: Int, fault: Fault) -> Remark {
   }
 }
 
-fn on_rest(pass: Pass) -> Remark {
-  if pass.round.phase.facing == :left {
-    Remark { shown: "Leave a rest after the vulture’s rasp.", spoken: "Mind the rest." }
-  } else {
-    Remark { shown: "The vulture’s rest now comes before its rasp.", spoken: "Rest, then rasp." }
+fn on_rest(played: Facing, next: Facing) -> Remark {
+  match (played, next) {
+    (:left, _) => Remark {
+      shown: "Leave a rest after the vulture’s rasp.",
+      spoken: "Mind the rest.",
+    }
+    (:right, :left) => Remark {
+      shown: "You played in the vulture’s rest.",
+      spoken: "Mind the rest.",
+    }
+    (:right, :right) => Remark {
+      shown: "The vulture’s rest now comes before its rasp.",
+      spoken: "Rest, then rasp.",
+    }
   }
 }
 

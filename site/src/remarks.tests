@@ -1,4 +1,4 @@
-import ./course { Phase }
+import ./course { Phase, Standing }
 import ./judge { Span, verdict_on }
 import ./round { Round }
 import ./wall { lines }
@@ -8,7 +8,7 @@ fn remark_after(phase: Phase, played: [(Int, Int)]) -> Remark? {
   round = Round { row: lines[2].row, pace: :steady, previous: phase, phase, start: 0 }
   presses = played.map(((from, to)) => Span { from, to })
   verdict = verdict_on(presses, round.targets(), :steady)
-  remark_on(Pass { round, presses, verdict }, 1)
+  remark_on(Pass { round, presses, verdict }, Standing { phase, lamps: 1 })
 }
 
 fn shown_after(phase: Phase, played: [(Int, Int)]) -> Text? { remark_after(phase, played)?.shown }
@@ -60,8 +60,7 @@ test "each kind of slip has its own spoken words" {
 
 test "only a backward try that would have been clean forward is told so" {
   forward = [(0, 90), (450, 540), (1350, 1440), (1800, 2500)]
-  expect shown_after(:backward, forward) == "That was forward."
-  expect remark_after(:backward, forward)?.advice == "Begin from the other end."
+  expect shown_after(:backward, forward) == "That was forward. Begin from the other end."
   expect remark_after(:backward, forward[..3])?.spoken == "Hold the first."
   expect remark_after(:backward, forward[..3] + [(1951, 2500)])?.spoken == "Hold the first."
   for phase in [Phase.along, Phase.duet] { expect remark_after(phase, forward)?.spoken == "" }
