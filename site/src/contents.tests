@@ -1,8 +1,8 @@
-import test_tabs { css, role, wait }
+import test_tabs { BrowserTab, css, role, wait }
 import ./narrator { Narrator }
 import ./player {
-  FakeNarrator, FakeSpeaker, begin_first_line, cues, heading, learn, open_game, open_game_after,
-  play,
+  FakeNarrator, FakeSpeaker, begin_first_line, begin_lesson, cues, heading, lamps_lit, learn,
+  open_game, open_game_after, play,
 }
 import ./speaker { Speaker }
 
@@ -132,4 +132,38 @@ test "Tab shows every tooltip that a mouse can see during a lesson" {
   }
 
   expect tips.size == tab.count(css("[data-tip]"))
+}
+
+// `click` refuses a control that is disabled, and a mouse doesn't.
+fn click_anyway(tab: BrowserTab, target: Str) {
+  tab.hover(target)
+  tab.pointer_down()
+  tab.pointer_up()
+}
+
+test "the space bar carries on after a click on a locked lesson, which shows its name" {
+  tab = begin_lesson("Line 3")
+  play(tab, "xx.xO-")
+  tab.press("escape")
+  click_anyway(tab, "Duet on line 5, locked")
+  expect heading(tab) == "Paused" and tab.is_focused("Duet on line 5, locked")
+  tab.press("space")
+  expect heading(tab) == "Play along" and lamps_lit(tab) == 1
+  expect tab.texts(css("[aria-current]")) == ["3"]
+}
+
+test "the space bar wakes the birds, though a locked lesson was clicked or tabbed to" {
+  tab = open_game()
+  if each(true, false) {
+    click_anyway(tab, "The morning song, locked")
+  } else {
+    tab.press_in("The quarry", "shift+tab")
+    expect tab.texts(role(:tooltip)) == ["The morning song, locked"]
+  }
+
+  tab.press("space")
+  expect heading(tab) == "Line 1"
+  tab.press("space")
+  tab.press("escape")
+  expect heading(tab) == "Paused"
 }

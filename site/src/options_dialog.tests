@@ -176,3 +176,13 @@ test "with help in pieces off, the morning song carries on from the verse where 
   tab.press("space")
   expect heading(tab) == "Ahead lies river, not desert."
 }
+
+test "the guide asks for the key once the settings have closed, and not while they have the space bar" {
+  tab = begin_first_line()
+  tab.click("Open settings")
+  expect heading(tab) == "Paused" and being_said() == ""
+  if each(true, false) { tab.click("Done") } else { tab.press("escape") }
+  expect being_said().ends_with("Press the key to carry on.")
+  tab.press("space")
+  expect heading(tab) == "Play along"
+}
