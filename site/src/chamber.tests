@@ -4,8 +4,8 @@ import ./judge { Pace }
 import ./narrator { Narrator }
 import ./options { Options }
 import ./player {
-  FakeNarrator, FakeSpeaker, begin_first_line, being_said, detail, heading, next_line_start,
-  open_game, open_game_after, wait_to_hear,
+  FakeNarrator, FakeSpeaker, begin_first_line, being_said, click_anyway, cues, detail, heading,
+  next_line_start, open_game, open_game_after, wait_to_hear,
 }
 import ./speaker { Speaker }
 
@@ -109,5 +109,53 @@ test "whenever the guide asks for the key, the space bar does as it says, wherev
     "arrow" => "Play along"
     "finish" => "The quarry"
     else => "Day follows night."
+  }
+}
+
+// Every button that is outside the chamber.
+fn buttons_around(tab: BrowserTab) -> List<Text> {
+  ["nav", ".tools", ".legend"].flat_map(
+    group => List.filled_by(
+      tab.count(css("{group} button")),
+      i => css("{group} button:nth-of-type({i + 1})"),
+    )
+  )
+}
+
+test "whatever is clicked, the guide asks for the key only if the space bar then does as it says" {
+  set_time_limit(120s)
+  is_paused = each(true, false)
+  tab = open_game_after([])
+  for button in buttons_around(tab) {
+    tab.click("Line 1")
+    if is_paused {
+      tab.press("space")
+      tab.click("Pause")
+    }
+
+    click_anyway(tab, button)
+    if tab.is_visible("Done") {
+      expect not being_said().contains("Press the key")
+      tab.click("Done")
+    }
+
+    expect being_said().contains("Press the key to")
+    tab.press("space")
+    expect heading(tab) == "Play along"
+  }
+}
+
+test "no button that has the focus swallows the space bar and does nothing" {
+  set_time_limit(120s)
+  tab = open_game_after([])
+  for button in buttons_around(tab) {
+    tab.click("Line 1")
+    tab.press("space")
+    tab.click("Pause")
+    if tab.attribute(button, "disabled") is not none { continue }
+    sounds = cues(_ => true).size
+    tab.press_in(button, "space")
+    expect heading(tab) != "Paused" or cues(_ => true).size > sounds or tab.is_visible("Done")
+    if tab.is_visible("Done") { tab.click("Done") }
   }
 }

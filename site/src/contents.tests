@@ -1,7 +1,7 @@
-import test_tabs { BrowserTab, css, role, wait }
+import test_tabs { css, role, wait }
 import ./narrator { Narrator }
 import ./player {
-  FakeNarrator, FakeSpeaker, begin_first_line, begin_lesson, cues, heading, lamps_lit, learn,
+  FakeNarrator, FakeSpeaker, begin_first_line, begin_lesson, click_anyway, cues, heading, lamps_lit, learn,
   open_game, open_game_after, play,
 }
 import ./speaker { Speaker }
@@ -134,12 +134,6 @@ test "Tab shows every tooltip that a mouse can see during a lesson" {
   expect tips.size == tab.count(css("[data-tip]"))
 }
 
-// `click` refuses a control that is disabled, and a mouse doesn't.
-fn click_anyway(tab: BrowserTab, target: Str) {
-  tab.hover(target)
-  tab.pointer_down()
-  tab.pointer_up()
-}
 
 test "the space bar carries on after a click on a locked lesson, which shows its name" {
   tab = begin_lesson("Line 3")

@@ -89,6 +89,13 @@ pub fn begin_lesson(title: Str) -> BrowserTab {
   tab
 }
 
+// `click` refuses a control that is disabled, and a mouse doesn't.
+pub fn click_anyway(tab: BrowserTab, target: Str) {
+  tab.hover(target)
+  tab.pointer_down()
+  tab.pointer_up()
+}
+
 // Plays one pass, and waits for its verdict. In `rhythm`, "x" is a tap, "O-" is a hold of two
 // beats, and "." is a rest.
 pub fn play(tab: BrowserTab, rhythm: Str, late: Int = 0, beat: Int = 450) {
