@@ -31,8 +31,6 @@ view Page() {
 }
 
 view Tools() {
-  var is_choosing = false
-
   <div class="tools">
     <div class="row" class.pinned={game.is_playing}>
       <button
@@ -52,19 +50,16 @@ view Tools() {
         class="ghost icon"
         aria-label="Open settings"
         data-tip="Settings"
-        on.click={
-          game.pause()
-          @is_choosing = true
-        }
+        on.click={game.open_settings()}
       >
         <Icon name={icons.sliders_horizontal}/>
       </button>
     </div>
   </div>
-  if @is_choosing {
+  if game.is_in_settings {
     <OptionsDialog
       on.close={
-        @is_choosing = false
+        game.close_settings()
         Window.focus("key")
       }
     />

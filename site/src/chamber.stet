@@ -92,6 +92,14 @@ pub fn on_key_down(event: KeyEvent) {
   }
 }
 
+// For a control that can have the focus, but has no use for the space bar.
+pub fn pass_space_to_key(event: KeyEvent) {
+  if event.key != " " { return }
+  event.stop_propagation()
+  press(event)
+  Window.focus("key")
+}
+
 fn press(event: KeyEvent) {
   event.prevent_default()
   if not event.repeat { game.press_key(:keyboard(event.key), event.time_stamp) }

@@ -1,5 +1,6 @@
 // The row of lessons to choose from.
 import icons { Icon }
+import ./chamber { pass_space_to_key }
 import ./game
 import ./lessons { Lesson, lessons }
 
@@ -30,6 +31,7 @@ view Entry(lesson: Lesson) {
       game.open(lesson)
       Window.focus("key")
     }
+    on.keydown={if not is_open { pass_space_to_key(event) }}
   >
     match lesson.kind {
       :solo => "{lesson.number}"

@@ -1,8 +1,8 @@
 import test_tabs { css, role, wait }
 import ./narrator { Narrator }
 import ./player {
-  FakeNarrator, FakeSpeaker, begin_first_line, begin_lesson, click_anyway, cues, heading, lamps_lit, learn,
-  open_game, open_game_after, play,
+  FakeNarrator, FakeSpeaker, begin_first_line, begin_lesson, click_anyway, cues, heading, lamps_lit,
+  learn, open_game, open_game_after, play,
 }
 import ./speaker { Speaker }
 
@@ -133,7 +133,6 @@ test "Tab shows every tooltip that a mouse can see during a lesson" {
 
   expect tips.size == tab.count(css("[data-tip]"))
 }
-
 
 test "the space bar carries on after a click on a locked lesson, which shows its name" {
   tab = begin_lesson("Line 3")

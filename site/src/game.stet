@@ -29,6 +29,8 @@ pub live progress = @saved_progress.value
 pub var stage = Stage.asleep
 pub var lesson = @progress.first_to_play()
 
+pub var is_in_settings = false
+
 var grip = Grip()
 pub live is_key_down = @grip.is_down()
 
@@ -53,7 +55,9 @@ pub live way_to_play = match @stage {
 
 pub live scene = scene_at(@stage, @heard)
 pub live prompt = prompt_for(@stage, @lesson)
-pub live speech = if may_speak(@stage, @heard) { @prompt.spoken } else { "" }
+
+// The settings keep the space bar for themselves, so the guide waits until they have closed.
+pub live speech = if may_speak(@stage, @heard) and not @is_in_settings { @prompt.spoken } else { "" }
 
 fn heard_at(time_stamp: F64) -> Int { Speaker.heard_at(time_stamp) - options.chosen.delay }
 
@@ -141,6 +145,13 @@ pub fn pause() {
   Speaker.hush()
   @stage = :paused(session)
 }
+
+pub fn open_settings() {
+  pause()
+  @is_in_settings = true
+}
+
+pub fn close_settings() { @is_in_settings = false }
 
 fn sound_round(session: Session) {
   if session.verdict_cue() is some(verdict) { sound(verdict) }
