@@ -1,29 +1,13 @@
 // What fits where on the screen, which only a real browser can tell.
-import json
-import test_tabs { BoundingBox, BrowserTab, becomes_true, css, open_blank_tab, wait }
+import test_tabs { BoundingBox, BrowserTab, becomes_true, css, wait }
 import ./birds { beats_in }
 import ./lessons { lessons }
 import ./narrator { Narrator }
-import ./player { FakeNarrator, FakeSpeaker, get_stuck, heading, learn, play }
-import ./progress { Progress }
+import ./player { FakeNarrator, FakeSpeaker, get_stuck, heading, learn, open_phone, play }
 import ./speaker { Speaker }
 import ./wall { Line, lines }
 
 with test_tabs, Speaker = FakeSpeaker {}, Narrator = FakeNarrator {}
-
-// Opens the game on a phone, with every lesson unlocked.
-fn open_phone(width: Int, height: Int) -> BrowserTab {
-  tab = open_blank_tab()
-  tab.add_touch_screen()
-  tab.resize(width, height)
-  tab.store(:local, "progress", json.encode(Progress {
-    passed: List.filled_by(8, i => "line-{i + 1}"),
-  }))
-
-  tab.visit("/")
-  tab.set_frame_rate(5)
-  tab
-}
 
 fn expect_in_sight(tab: BrowserTab, stage: Str, width: Int = 844, height: Int = 390) {
   expect heading(tab) == stage

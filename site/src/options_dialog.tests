@@ -1,8 +1,10 @@
+import json
 import test_tabs { BrowserTab, css, open_blank_tab, wait }
 import ./narrator { Narrator }
+import ./options { Options }
 import ./player {
   FakeNarrator, FakeSpeaker, begin_first_line, being_said, cues, detail, heading, hold_each, learn,
-  next_line_start, open_game, open_game_after, play, wait_to_hear,
+  next_line_start, open_game, open_game_after, open_phone, play, wait_to_hear,
 }
 import ./speaker { Speaker }
 
@@ -185,4 +187,67 @@ test "the guide asks for the key once the settings have closed, and not while th
   expect being_said().ends_with("Press the key to carry on.")
   tab.press("space")
   expect heading(tab) == "Play along"
+}
+
+fn open_settings_sideways() -> BrowserTab {
+  tab = open_phone(844, 390)
+  tab.tap("Open settings")
+  tab
+}
+
+// Scrolls the target into the middle of the screen, or as near to it as the settings go.
+fn bring_into_sight(tab: BrowserTab, target: Str) {
+  tab.scroll_by(css("dialog"), 0.0, tab.bounding_box(target).y - 195.0)
+}
+
+// Swipes from a point that is `across` of the way along the target, and returns how far it
+// scrolled.
+fn swipe(tab: BrowserTab, target: Str, across: F64, right: F64, down: F64) -> F64 {
+  box = tab.bounding_box(target)
+  (x, y) = (across * box.width, box.height / 2.0)
+  tab.finger_down(target, x, y)
+  tab.finger_move(target, x + right, y + down)
+  tab.finger_up()
+  box.y - tab.bounding_box(target).y
+}
+
+test "a swipe from the delay's slider scrolls the settings, and leaves the delay alone" {
+  set_time_limit(120s)
+  tab = open_settings_sideways()
+  tab.scroll_by(css("dialog"), 0.0, tab.bounding_box("Sound delay").y - 320.0)
+  expect swipe(tab, "Sound delay", 0.5, 0.0, -130.0) > 50.0
+  expect tab.value("Sound delay") == "0" and tab.is_visible("Sound delay: 0 ms")
+  tab.reload()
+  tab.tap("Open settings")
+  expect tab.value("Sound delay") == "0"
+  tab.tap("Done")
+  tab.tap("Line 1, passed")
+  tab.tap(css("#key"))
+  play(tab, "O-xx")
+  expect detail(tab) == "Clean. 2 more, and the birds will turn."
+}
+
+fn saved_delay(tab: BrowserTab) -> Int? {
+  json.decode<Options>(try tab.stored(:local, "options")).delay
+}
+
+test "the delay is set on purpose by a tap, a drag, the keyboard or the mouse, even after a swipe" {
+  set_time_limit(120s)
+  tab = open_settings_sideways()
+  slider = "Sound delay"
+  for (step, delay) in [
+    ("tap", 200), ("key", 210), ("left", -100), ("right", 500), ("click", 200),
+  ] {
+    bring_into_sight(tab, slider)
+    _ = swipe(tab, slider, 0.9, 0.0, 40.0)
+    match step {
+      "tap" => tab.tap(slider)
+      "key" => tab.press_in(slider, "right")
+      "click" => tab.click(slider)
+      else => _ = swipe(tab, slider, 0.5, if step == "left" { -300.0 } else { 300.0 }, 10.0)
+    }
+
+    expect saved_delay(tab) == delay and tab.value(slider) == "{delay}"
+    expect tab.is_visible("Sound delay: {delay} ms")
+  }
 }

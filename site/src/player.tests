@@ -75,6 +75,20 @@ pub fn open_game_after(passed: [Text]) -> BrowserTab {
   tab
 }
 
+// Opens the game on a phone, with every lesson unlocked.
+pub fn open_phone(width: Int, height: Int) -> BrowserTab {
+  tab = open_blank_tab()
+  tab.add_touch_screen()
+  tab.resize(width, height)
+  tab.store(:local, "progress", json.encode(Progress {
+    passed: List.filled_by(8, i => "line-{i + 1}"),
+  }))
+
+  tab.visit("/")
+  tab.set_frame_rate(5)
+  tab
+}
+
 pub fn begin_first_line() -> BrowserTab {
   tab = open_game()
   tab.press("space")
