@@ -251,3 +251,38 @@ test "the delay is set on purpose by a tap, a drag, the keyboard or the mouse, e
     expect tab.is_visible("Sound delay: {delay} ms")
   }
 }
+
+test "a swipe up or down scrolls the settings and does nothing else, wherever it begins" {
+  set_time_limit(120s)
+  (across, right) = each((0.17, 0.0), (0.8, -15.0))
+  tab = open_settings_sideways()
+  before = (tab.screen(), tab.stored(:local, "options"))
+  rows = List.filled_by(tab.count(css("dialog .stack > *")), i => ".stack > :nth-child({i + 1})")
+  controls = rows.map(row => "{row} :is(input, select, button)")
+  for target in (rows + controls).map(part => css("dialog {part}")) {
+    if tab.count(target) == 0 { continue }
+    var scrolled = 0.0
+    for down in [-35.0, 35.0] {
+      bring_into_sight(tab, target)
+      scrolled += swipe(tab, target, across, right, down).abs()
+      expect (tab.screen(), tab.stored(:local, "options")) == before
+    }
+
+    expect scrolled > 0.0 and cues(_ => true).is_empty()
+  }
+}
+
+test "a swipe isn't a tap with the tuner's claps, and a touch is" {
+  set_time_limit(120s)
+  is_swipe = each(true, false)
+  tab = open_settings_sideways()
+  tab.tap("Measure the delay")
+  for clap in cues(_ => true) {
+    bring_into_sight(tab, css("#tuner"))
+    wait_to_hear(clap.at + 180)
+    if is_swipe { _ = swipe(tab, css("#tuner"), 0.5, 0.0, 60.0) } else { tab.tap(css("#tuner")) }
+  }
+
+  wait(3s)
+  expect tab.value("Sound delay") == if is_swipe { "0" } else { "180" }
+}
