@@ -1,7 +1,7 @@
 // The dialog in which the settings are chosen.
 import widgets/dialog
 import ./judge { Pace }
-import ./options { Options, choose, least_delay, most_delay }
+import ./options { Delay, Options, choose, least_delay, most_delay }
 import ./speaker { Speaker }
 import ./tuner { Tuner }
 
@@ -54,21 +54,7 @@ pub view OptionsDialog(on.close) {
         is_on={chosen.is_wall_hidden}
         on.flip={choose(Options { ..chosen, is_wall_hidden: value })}
       />
-      <label>
-        <span>"Sound delay: {chosen.delay} ms"</span>
-        <input
-          type="range"
-          aria-label="Sound delay"
-          min={least_delay}
-          max={most_delay}
-          step="10"
-          value={chosen.delay}
-          on.input={choose(Options { ..chosen, delay: value })}
-        />
-        <small>
-          "Raise this if you are always told that you are late, as with wireless headphones."
-        </small>
-      </label>
+      <DelaySlider delay={chosen.delay} on.choose={choose(Options { ..chosen, delay: value })}/>
       <Tuner/>
       <button class="primary" on.click={close()}>"Done"</button>
     </div>
@@ -86,5 +72,34 @@ view Switch(name: Str, hint: Str, is_on: Bool, on.flip: Bool) {
     />
     {name}
     <small>{hint}</small>
+  </label>
+}
+
+// A finger moves a slider as it lands, before the browser knows whether it has come to scroll. So
+// its delay is only chosen as it lifts, and not if the browser has taken it for a swipe.
+view DelaySlider(delay: Delay, on.choose: Delay) {
+  var under_finger: Delay? = none
+  live shown = @under_finger else delay
+
+  <label>
+    <span>"Sound delay: {@shown} ms"</span>
+    <input
+      type="range"
+      aria-label="Sound delay"
+      min={least_delay}
+      max={most_delay}
+      step="10"
+      value={@shown}
+      on.pointerdown={if event.touch or event.pen { @under_finger = delay }}
+      on.input={if @under_finger is none { on.choose(value) } else { @under_finger = value }}
+      on.pointerup={if @under_finger.take() is some(picked) { on.choose(picked) }}
+      // A slanting swipe can go on moving the slider while it scrolls, until the touch ends.
+      on.pointercancel={if @under_finger is not none { @under_finger = delay }}
+      on.touchend={@under_finger = none}
+      on.touchcancel={@under_finger = none}
+    />
+    <small>
+      "Raise this if you are always told that you are late, as with wireless headphones."
+    </small>
   </label>
 }

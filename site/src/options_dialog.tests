@@ -215,7 +215,9 @@ test "a swipe from the delay's slider scrolls the settings, and leaves the delay
   set_time_limit(120s)
   tab = open_settings_sideways()
   tab.scroll_by(css("dialog"), 0.0, tab.bounding_box("Sound delay").y - 320.0)
-  expect swipe(tab, "Sound delay", 0.5, 0.0, -130.0) > 50.0
+
+  // At just 45 degrees, Chromium both scrolls and slides.
+  expect swipe(tab, "Sound delay", 0.5, each(0.0, 130.0), -130.0) > 50.0
   expect tab.value("Sound delay") == "0" and tab.is_visible("Sound delay: 0 ms")
   tab.reload()
   tab.tap("Open settings")

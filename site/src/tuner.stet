@@ -9,14 +9,16 @@ pub view Tuner() {
   var taps = List<Int>()
   var outcome = ""
 
-  fn tap(time_stamp: F64) {
-    if @first_clap is some(start) {
-      @taps.push(time_since(start, time_stamp))
-    } else if Speaker.wake() {
+  fn begin() {
+    if @first_clap is none and Speaker.wake() {
       @first_clap = play_claps()
       @taps = []
       @outcome = "Listening…"
     }
+  }
+
+  fn tap(time_stamp: F64) {
+    if @first_clap is some(start) { @taps.push(time_since(start, time_stamp)) }
   }
 
   task listen {
@@ -31,9 +33,10 @@ pub view Tuner() {
     <button
       type="button"
       id="tuner"
+      // A finger that has come to scroll makes no click, and the browser cancels its tap.
+      on.click={begin()}
       on.pointerdown={tap(event.time_stamp)}
-      // A phone allows no sound until the finger lifts.
-      on.click={_ = Speaker.wake()}
+      on.pointercancel={_ = @taps.pop()}
       on.keydown={if event.key is " " | "Enter" and not event.repeat { tap(event.time_stamp) }}
     >
       if @first_clap is none { "Measure the delay" } else { "Tap here with each clap" }

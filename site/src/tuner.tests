@@ -35,3 +35,12 @@ test "closing the settings stops the claps" {
   tab.click("Done")
   expect Speaker.hush.calls.size == hushes + 1
 }
+
+test "the keyboard begins measuring, once" {
+  tab = open_game()
+  tab.click("Open settings")
+  key = each("space", "enter")
+  for _ in 0..2 { tab.press_in(css("#tuner"), key) }
+
+  expect tab.is_visible("Listening…") and cues(_ => true).size == 10
+}
