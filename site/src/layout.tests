@@ -3,19 +3,36 @@ import test_tabs { BoundingBox, BrowserTab, becomes_true, css, wait }
 import ./birds { beats_in }
 import ./lessons { lessons }
 import ./narrator { Narrator }
-import ./player { FakeNarrator, FakeSpeaker, get_stuck, heading, learn, open_phone, play }
+import ./player {
+  FakeNarrator, FakeSpeaker, get_stuck, heading, lamps_lit, learn, next_line_start, open_phone,
+  play, wait_to_hear,
+}
 import ./speaker { Speaker }
 import ./wall { Line, lines }
 
 with test_tabs, Speaker = FakeSpeaker {}, Narrator = FakeNarrator {}
 
+fn are_apart(boxes: [BoundingBox]) -> Bool {
+  boxes.all(box => boxes.count(other => other.overlaps(box)) == 1)
+}
+
+fn is_within(box: BoundingBox, frame: BoundingBox) -> Bool {
+  frame.x <= box.x <= frame.x + frame.width - box.width
+    and frame.y <= box.y <= frame.y + frame.height - box.height
+}
+
+// The game is wholly on the screen, with every lesson's button, and no part of it covers another.
 fn expect_in_sight(tab: BrowserTab, stage: Str, width: Int = 844, height: Int = 390) {
   expect heading(tab) == stage
-  for part in [".register, .poem li, .piece", ".lamps", ".prompt h2, .prompt p", ".tools button"] {
-    for box in tab.bounding_boxes(css(part)) {
-      expect 0.0 <= box.x <= F64(width) - box.width and 0.0 <= box.y <= F64(height) - box.height
-    }
-  }
+  on_the_wall = tab.bounding_boxes(css(".register, .poem li, .piece"))
+  parts = on_the_wall + tab.bounding_boxes(css(".lamps, .prompt > *, #key, header button"))
+  screen = BoundingBox { x: 0.0, y: 0.0, width: F64(width), height: F64(height) }
+  expect parts.filter(part => not is_within(part, screen)) == []
+  expect are_apart(parts + tab.bounding_boxes(css("h1, .legend button")))
+
+  // The wall cuts off whatever is beyond its edges.
+  wall = tab.bounding_box(css(".wall"))
+  expect on_the_wall.filter(part => not is_within(part, wall)) == []
 }
 
 test "a phone that is held sideways shows the whole of the last duet" {
@@ -88,6 +105,38 @@ test "a phone shows a piece's name with the rest of the game, clear of the birds
   }
 }
 
+test "a small screen shows the birds and the piece's name once they have walked back" {
+  set_time_limit(120s)
+  (width, height) = each((375, 553), (320, 550), (960, 490))
+  tab = open_phone(width, height)
+  tab.tap("Duet on line 5")
+  expect_in_sight(tab, "Duet on line 5", width, height)
+  expect tab.count(css(".register")) == 2
+  tab.tap("Line 3, passed")
+  tab.tap(css("#key"))
+  tab.set_frame_rate(10)
+  get_stuck(tab, "xx.xO-")
+  wait_to_hear(next_line_start() - 900)
+  expect_in_sight(tab, "The birds turn back", width, height)
+  expect tab.is_visible("Last two birds") and tab.count(css(".bird")) == 4
+}
+
+test "a second tap on the spot where Pause was keeps the lesson and its lamp" {
+  set_time_limit(120s)
+  tab = open_phone(360, 640, passed: 0)
+  for _ in 0..2 { tab.tap(css("#key")) }
+
+  play(tab, "O-xx")
+  expect_in_sight(tab, "Play along", 360, 640)
+  pause = tab.bounding_box("Pause")
+  tab.tap("Pause")
+  wait(1s)
+  expect tab.bounding_box("Pause") == pause
+  tab.finger_down("Pause", pause.width / 2.0, pause.height / 2.0)
+  tab.finger_up()
+  expect tab.texts(css("[aria-current]")) == ["1"] and lamps_lit(tab) == 1
+}
+
 test "sideways, the whole poem is in sight after the morning song" {
   set_time_limit(120s)
   tab = open_phone(844, 390)
@@ -96,10 +145,6 @@ test "sideways, the whole poem is in sight after the morning song" {
   wait(1m)
   tab.scroll_by(css(".prompt"), 0.0, 1000.0)
   expect_in_sight(tab, "The whole wall, from its other end")
-}
-
-fn are_apart(boxes: [BoundingBox]) -> Bool {
-  boxes.all(box => boxes.count(other => other.overlaps(box)) == 1)
 }
 
 // The morning song shows each line turned, with nothing to play.

@@ -75,13 +75,13 @@ pub fn open_game_after(passed: [Text]) -> BrowserTab {
   tab
 }
 
-// Opens the game on a phone, with every lesson unlocked.
-pub fn open_phone(width: Int, height: Int) -> BrowserTab {
+// Opens the game on a phone, for someone who has passed that many lines. Eight unlock every lesson.
+pub fn open_phone(width: Int, height: Int, passed: Int = 8) -> BrowserTab {
   tab = open_blank_tab()
   tab.add_touch_screen()
   tab.resize(width, height)
   tab.store(:local, "progress", json.encode(Progress {
-    passed: List.filled_by(8, i => "line-{i + 1}"),
+    passed: List.filled_by(passed, i => "line-{i + 1}"),
   }))
 
   tab.visit("/")
