@@ -4,8 +4,8 @@ import ./birds { beats_in }
 import ./lessons { lessons }
 import ./narrator { Narrator }
 import ./player {
-  FakeNarrator, FakeSpeaker, get_stuck, heading, lamps_lit, learn, next_line_start, open_phone,
-  play, wait_to_hear,
+  FakeNarrator, FakeSpeaker, detail, get_stuck, heading, lamps_lit, learn, next_line_start,
+  open_phone, play, wait_to_hear,
 }
 import ./speaker { Speaker }
 import ./wall { Line, lines }
@@ -51,9 +51,9 @@ test "a phone that is held sideways shows the whole of the last duet" {
   expect_in_sight(tab, "You met yourself coming back")
 }
 
-test "sideways, every lesson is in sight as it opens, plays and pauses, even after a scroll" {
+test "every lesson is in sight as it opens, plays and pauses, even after a scroll" {
   set_time_limit(120s)
-  (width, height) = each((844, 390), (667, 320), (932, 430))
+  (width, height) = each((844, 390), (667, 320), (932, 430), (568, 320), (320, 550))
   tab = open_phone(width, height)
   for i, lesson in lessons {
     tab.tap(css("nav button:nth-of-type({i + 1})"))
@@ -62,9 +62,52 @@ test "sideways, every lesson is in sight as it opens, plays and pauses, even aft
     tab.tap(css("#key"))
     playing = if lesson.kind == :song { "Day follows night." } else { "Play along" }
     expect_in_sight(tab, playing, width, height)
+    tools = tab.bounding_boxes(css(".tools button"))
     tab.tap("Pause")
     expect_in_sight(tab, "Paused", width, height)
+    expect tab.bounding_boxes(css(".tools button")) == tools
   }
+}
+
+// The game has least room where the styles change, so these include both sides of each such size.
+const widths = [320, 375, 568, 639, 640, 960, 1087, 1088, 1920]
+const heights = [320, 490, 550, 607, 608, 703, 704, 800, 1080]
+
+fn expect_in_sight_on_every_screen(tab: BrowserTab, stage: Str) {
+  for width in widths {
+    for height in heights.filter(height => height >= 550 or width >= 568) {
+      tab.resize(width, height)
+      expect_in_sight(tab, stage, width, height)
+
+      // Nothing can be scrolled out of sight, and nothing on the wall is squeezed away to make
+      // room.
+      expect tab.bounding_box(css("main")).height == F64(height)
+      expect not tab.overflows_horizontally(css("html"))
+      expect tab.bounding_boxes(css(".bird, .poem")).all(box => box.height >= 20.0)
+    }
+  }
+}
+
+test "every screen that is large enough shows two rows of birds with the longest words" {
+  set_time_limit(240s)
+  tab = open_phone(320, 550)
+  expect tab.count(css(".register")) == 2
+  expect_in_sight_on_every_screen(tab, "Hieroglyphs are read from the end that the birds face")
+  tab.tap("Duet on line 5")
+  expect_in_sight_on_every_screen(tab, "Duet on line 5")
+}
+
+test "every screen that is large enough shows a piece's name with the longest remark" {
+  set_time_limit(240s)
+  tab = open_phone(320, 550)
+  tab.tap("Line 3, passed")
+  tab.tap(css("#key"))
+  tab.set_frame_rate(10)
+  get_stuck(tab, "xx.xO-", last_try: "O-O-xx")
+  wait_to_hear(next_line_start() - 900)
+  expect detail(tab).starts_with("Let go of the second note, the quail chick’s, sooner. Play it")
+  expect tab.is_visible("Last two birds")
+  expect_in_sight_on_every_screen(tab, "The birds turn back")
 }
 
 test "sideways, a line is in sight as it turns, turns back and ends, though it was begun upright" {
@@ -132,19 +175,22 @@ test "a second tap on the spot where Pause was keeps the lesson and its lamp" {
   tab.tap("Pause")
   wait(1s)
   expect tab.bounding_box("Pause") == pause
-  tab.finger_down("Pause", pause.width / 2.0, pause.height / 2.0)
+  tab.finger_down(css("main"), pause.x + pause.width / 2.0, pause.y + pause.height / 2.0)
   tab.finger_up()
   expect tab.texts(css("[aria-current]")) == ["1"] and lamps_lit(tab) == 1
+  tab.press("space")
+  expect heading(tab) == "Play along" and lamps_lit(tab) == 1
 }
 
-test "sideways, the whole poem is in sight after the morning song" {
-  set_time_limit(120s)
+test "every screen that is large enough shows the whole poem after the morning song" {
+  set_time_limit(240s)
   tab = open_phone(844, 390)
   tab.tap("The morning song")
   tab.tap(css("#key"))
   wait(1m)
   tab.scroll_by(css(".prompt"), 0.0, 1000.0)
   expect_in_sight(tab, "The whole wall, from its other end")
+  expect_in_sight_on_every_screen(tab, "The whole wall, from its other end")
 }
 
 // The morning song shows each line turned, with nothing to play.
