@@ -31,30 +31,28 @@ view Page() {
 }
 
 view Tools() {
-  <div class="tools">
-    <div class="row" class.pinned={game.is_playing}>
-      <button
-        class="ghost icon"
-        aria-label="Pause"
-        data-tip="Pause"
-        data-tip-keys="Esc"
-        disabled={not game.is_playing}
-        on.click={
-          game.pause()
-          Window.focus("key")
-        }
-      >
-        <Icon name={icons.pause}/>
-      </button>
-      <button
-        class="ghost icon"
-        aria-label="Open settings"
-        data-tip="Settings"
-        on.click={game.open_settings()}
-      >
-        <Icon name={icons.sliders_horizontal}/>
-      </button>
-    </div>
+  <div class="tools row">
+    <button
+      class="ghost icon"
+      aria-label="Pause"
+      data-tip="Pause"
+      data-tip-keys="Esc"
+      disabled={not game.is_playing}
+      on.click={
+        game.pause()
+        Window.focus("key")
+      }
+    >
+      <Icon name={icons.pause}/>
+    </button>
+    <button
+      class="ghost icon"
+      aria-label="Open settings"
+      data-tip="Settings"
+      on.click={game.open_settings()}
+    >
+      <Icon name={icons.sliders_horizontal}/>
+    </button>
   </div>
   if game.is_in_settings {
     <OptionsDialog

@@ -201,13 +201,13 @@ test "a tap counts though the other thumb is still lifting from the owl" {
   expect detail(tab) == "Clean. 2 more, and the birds will turn."
 }
 
-test "a small phone can pause once it has scrolled down to the key" {
+test "a small phone can still pause after a finger has dragged in the chamber" {
   tab = open_game()
   tab.resize(375, 550)
   tab.tap("Line 1")
   tab.tap(css("#key"))
 
-  // A finger in the chamber is playing a note, so it can't scroll back up.
+  // A finger in the chamber is playing a note, so it can't scroll.
   tab.finger_down(css(".prompt"), 20.0, 20.0)
   tab.finger_move(css(".prompt"), 20.0, 200.0)
   tab.finger_up()
@@ -216,7 +216,8 @@ test "a small phone can pause once it has scrolled down to the key" {
 
 test "on any screen, the pause and the settings stay in sight during a lesson, clear of the key" {
   set_time_limit(120s)
-  (width, height) = each((320, 480), (375, 550), (390, 800), (800, 340), (1280, 400), (1280, 800))
+  (width, height) =
+    each((320, 400), (320, 480), (375, 550), (390, 800), (800, 340), (1280, 400), (1280, 800))
   tab = open_game()
   tab.resize(width, height)
   tab.tap("Line 8")

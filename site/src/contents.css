@@ -20,7 +20,7 @@ button[aria-current] { box-shadow: 0 0 0 2px var(--night), 0 0 0 4px var(--chalk
   nav { order: 1; width: 100% }
 }
 
-@media (height < 30rem) and (orientation: landscape) {
+@media (height < 38rem) and (orientation: landscape) {
   nav { flex-wrap: nowrap; order: 0; gap: 0.35rem; width: auto; min-width: 0 }
   button { flex-shrink: 1; min-width: 0 }
 }

@@ -57,7 +57,8 @@ pub live scene = scene_at(@stage, @heard)
 pub live prompt = prompt_for(@stage, @lesson)
 
 // The settings keep the space bar for themselves, so the guide waits until they have closed.
-pub live speech = if may_speak(@stage, @heard) and not @is_in_settings { @prompt.spoken } else { "" }
+live can_speak = may_speak(@stage, @heard) and not @is_in_settings
+pub live speech = if @can_speak { @prompt.spoken } else { "" }
 
 fn heard_at(time_stamp: F64) -> Int { Speaker.heard_at(time_stamp) - options.chosen.delay }
 

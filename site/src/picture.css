@@ -1,7 +1,6 @@
 /* Sandstone by lamplight, between two painted borders. */
 .wall {
   --cut: #5a3c20;
-  --height: clamp(13rem, min(100dvh - 28.5rem, 62vw), 34rem);
   --blocks: repeating-linear-gradient(
     90deg,
     var(--blue) 0 34px, var(--chalk) 0 40px, var(--red) 0 74px, var(--chalk) 0 80px,
@@ -10,6 +9,10 @@
 
   position: relative;
   isolation: isolate;
+  display: grid;
+  flex: 1 0 7rem;
+  min-height: fit-content;
+  max-height: calc(clamp(13rem, 62vw, 34rem) + 28px);
   padding-block: 14px;
   overflow: hidden;
   background:
@@ -47,10 +50,12 @@
 .wall.dawn { background-color: #f5dca8 }
 .wall.dawn::after { opacity: 0.35 }
 
+/* The picture fits the wall, and asks for no height of its own. */
 svg {
-  display: block;
+  position: absolute;
+  inset: 14px 0;
   width: min(100%, 74rem);
-  height: var(--height);
+  height: calc(100% - 28px);
   margin-inline: auto;
   overflow: visible;
 }
@@ -114,12 +119,10 @@ text { fill: var(--soot); font-family: var(--font-heading); text-anchor: middle 
   position: relative;
   display: grid;
   align-content: space-evenly;
-  gap: 0.3rem;
-  min-height: var(--height);
   margin: 0;
-  padding: 1rem;
+  padding: 0 1rem;
   color: var(--soot);
-  font: clamp(0.9rem, 2vw, 1.35rem) / 1.2 var(--font-heading);
+  font: clamp(0.9rem, min(2vw, 3dvh), 1.35rem) / 1.2 var(--font-heading);
 }
 
 .poem li { display: grid; grid-template-columns: 1fr 1fr; gap: 2em; margin: 0 }
@@ -127,13 +130,15 @@ text { fill: var(--soot); font-family: var(--font-heading); text-anchor: middle 
 
 @media (width < 40rem) {
   .wall::after { opacity: 0.4 }
+  .poem { padding-inline: 0.5rem; font-size: clamp(0.7rem, min(1.8dvh, 3.6vw), 0.9rem); line-height: 1.1 }
+  .poem li { gap: 1em }
 
   /* These pixels are the picture's. 3% of its span is over 11 real ones on a phone that is 390 wide. */
   .word { font-size: max(29px, 0.03 * var(--span)); translate: var(--lean) 0.2em }
 }
 
-@media (height < 30rem) and (orientation: landscape) {
-  .wall { --height: 100% }
+@media (height < 38rem) and (orientation: landscape) {
+  .wall { max-height: none }
   .word { font-size: 26px }
-  .poem { gap: 0; padding-block: 0; font-size: min(1rem, 4dvh); line-height: 1.1 }
+  .poem { font-size: min(1rem, 4dvh); line-height: 1.1 }
 }
