@@ -1,7 +1,7 @@
-import test_tabs { css, open_tab, wait }
+import test_tabs { css, wait }
 import ./player {
-  FakeNarrator, FakeSpeaker, begin_first_line, cues, detail, heading, latency, learn,
-  next_line_start, open_game, open_game_after, play, wait_to_hear,
+  FakeNarrator, FakeSpeaker, begin, change_settings, cues, detail, heading, latency, learn,
+  next_line_start, open_game, play, wait_to_hear,
 }
 
 with test_tabs, Speaker = FakeSpeaker {}, Narrator = FakeNarrator {}
@@ -30,7 +30,7 @@ test "the first line is learned, turned and revealed with the space bar alone" {
 }
 
 test "every footstep, count, note and bell keeps to one pulse" {
-  tab = begin_first_line()
+  tab = begin("Line 1")
   learn(tab, "O-xx")
   expect cues(sound => sound is :step(_)).size == 8
   expect cues(sound => sound is :bell(_)).map(cue => cue.sound) == [:bell(1), :bell(2), :bell(3)]
@@ -38,14 +38,14 @@ test "every footstep, count, note and bell keeps to one pulse" {
 }
 
 test "playing with the sound as it is made, and not as it is heard, is early" {
-  tab = begin_first_line()
+  tab = begin("Line 1")
   play(tab, "O-xx", late: -latency)
   expect detail(tab) == "You were early on the first note, the owl’s."
   expect cues(sound => sound == :knock).size == 1
 }
 
 test "two wrong tries turn the birds back, and give nothing away" {
-  tab = begin_first_line()
+  tab = begin("Line 1")
   learn(tab, "O-xx")
   play(tab, "O-xx")
   expect heading(tab) == "Once more, backward"
@@ -59,7 +59,7 @@ test "two wrong tries turn the birds back, and give nothing away" {
 }
 
 test "listening costs nothing until the birds turn, but then a try that is sat out is a miss" {
-  tab = begin_first_line()
+  tab = begin("Line 1")
   for rhythm in ["O-xx", "....", "O-xx", "....", "...."] { play(tab, rhythm) }
 
   expect heading(tab) == "Play along" and tab.name_of(css(".lamps")) == "2 of 3 lamps lit"
@@ -72,7 +72,7 @@ test "listening costs nothing until the birds turn, but then a try that is sat o
 }
 
 test "Escape pauses in the middle of a hold, and the whole warning is given again" {
-  tab = begin_first_line()
+  tab = begin("Line 1")
   learn(tab, "O-xx")
   wait_to_hear(next_line_start())
   tab.key_down("space")
@@ -88,7 +88,7 @@ test "Escape pauses in the middle of a hold, and the whole warning is given agai
 }
 
 test "leaving the tab pauses the game, and lets go of the key" {
-  tab = begin_first_line()
+  tab = begin("Line 1")
   tab.key_down("space")
   expect tab.count(css("#key.down")) == 1
   tab.hide()
@@ -124,16 +124,26 @@ test "a mouse or a finger can be the key" {
 }
 
 test "a browser with no sound says so" with Speaker = FakeSpeaker { has_sound: false } {
-  expect heading(begin_first_line()) == "No sound"
+  tab = open_game()
+  for _ in 0..2 { tab.press("space") }
+
+  expect heading(tab) == "No sound"
 }
 
 test "letting go of a note after a pause doesn't carry on" {
-  tab = begin_first_line()
+  tab = begin("Line 1")
   tab.hover(css("#key"))
   tab.pointer_down()
   tab.press("escape")
   tab.pointer_up()
   expect heading(tab) == "Paused"
+}
+
+test "the space bar wakes the birds after a visit to Settings" {
+  tab = open_game()
+  change_settings(tab, [:flip("One speaker")])
+  tab.press("space")
+  expect heading(tab) == "Line 1"
 }
 
 test "the space bar still works after a click on a bird or on the title" {
@@ -155,7 +165,7 @@ test "the longest line and the key fit on a phone" {
 }
 
 test "a page that is held up waits for a later beat, and loses none of its count" {
-  tab = begin_first_line()
+  tab = begin("Line 1")
   tab.set_frame_rate(1)
   wait(30s)
   claps = cues(sound => sound is :clap(_))
@@ -163,7 +173,7 @@ test "a page that is held up waits for a later beat, and loses none of its count
 }
 
 test "a touch that is interrupted lets go of the key" {
-  tab = begin_first_line()
+  tab = begin("Line 1")
   tab.finger_down(css(".prompt"), 20.0, 20.0)
   expect tab.count(css("#key.down")) == 1
   tab.cancel_touch()
@@ -171,9 +181,7 @@ test "a touch that is interrupted lets go of the key" {
 }
 
 test "a key that has been down since before the verdict can't be held over an opening rest" {
-  tab = open_game_after([])
-  tab.click("Line 6")
-  tab.press("space")
+  tab = begin("Line 6")
   learn(tab, "O-xxO-xxx.")
   wait_to_hear(next_line_start() + 4500)
   tab.key_down("space")
@@ -185,7 +193,7 @@ test "a key that has been down since before the verdict can't be held over an op
 }
 
 test "a tap counts though the other thumb is still lifting from the owl" {
-  tab = begin_first_line()
+  tab = begin("Line 1")
   start = next_line_start()
   wait_to_hear(start)
   tab.finger_down(css(".prompt"), 20.0, 20.0, finger: 1)

@@ -1,11 +1,9 @@
-import json
 import test_tabs { BrowserTab, css, wait }
 import ./judge { Pace }
 import ./narrator { Narrator }
-import ./options { Options }
 import ./player {
-  FakeNarrator, FakeSpeaker, begin_first_line, being_said, click_anyway, cues, detail, heading,
-  next_line_start, open_game, open_game_after, wait_to_hear,
+  FakeNarrator, FakeSpeaker, begin, being_said, click_anyway, cues, detail, every_line, heading,
+  next_line_start, open_game, wait_to_hear,
 }
 import ./speaker { Speaker }
 
@@ -26,10 +24,7 @@ fn move(tab: BrowserTab, way: Way, is_down: Bool) {
 
 // What the guide says about one pass through the first line. The presses may overlap.
 fn remark_after(presses: [(Way, Int, Int)], pace: Pace = :steady) -> Text {
-  tab = open_game()
-  tab.store(:local, "options", json.encode(Options { pace }))
-  tab.press("space")
-  tab.press("space")
+  tab = begin("Line 1", settings: [:pace(pace.title)])
   tab.hover(css("#key"))
   start = next_line_start(pace.beat)
   earlier_stops = Speaker.stop_pipe.calls.size
@@ -72,7 +67,7 @@ test "a late chick and an early one are two notes, though their keys overlap" {
 }
 
 test "a key that is held through a pause, or from carrying on, is neither heard nor judged" {
-  tab = begin_first_line()
+  tab = begin("Line 1")
   tab.key_down("space")
   stops = Speaker.stop_pipe.calls.size
   tab.press("escape")
@@ -83,10 +78,7 @@ test "a key that is held through a pause, or from carrying on, is neither heard 
 }
 
 test "whenever the guide asks for the key, the space bar does as it says, wherever the focus was" {
-  tab = open_game_after(List.filled_by(8, i => "line-{i + 1}"))
-  tab.set_frame_rate(1)
-  tab.click("The morning song")
-  tab.press("space")
+  tab = begin("The morning song", passed: every_line)
   way = each("escape", "leave", "finish", "arrow")
   if way == "arrow" { tab.press("escape") }
   tab.focus(
@@ -125,7 +117,7 @@ fn buttons_around(tab: BrowserTab) -> List<Text> {
 test "whatever is clicked, the guide asks for the key only if the space bar then does as it says" {
   set_time_limit(120s)
   is_paused = each(true, false)
-  tab = open_game_after([])
+  tab = open_game()
   for button in buttons_around(tab) {
     tab.click("Line 1")
     if is_paused {
@@ -147,7 +139,7 @@ test "whatever is clicked, the guide asks for the key only if the space bar then
 
 test "no button that has the focus swallows the space bar and does nothing" {
   set_time_limit(120s)
-  tab = open_game_after([])
+  tab = open_game()
   for button in buttons_around(tab) {
     tab.click("Line 1")
     tab.press("space")

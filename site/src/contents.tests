@@ -1,15 +1,15 @@
 import test_tabs { css, role, wait }
 import ./narrator { Narrator }
 import ./player {
-  FakeNarrator, FakeSpeaker, begin_first_line, begin_lesson, click_anyway, cues, heading, lamps_lit,
-  learn, open_game, open_game_after, play,
+  FakeNarrator, FakeSpeaker, begin, click_anyway, cues, every_line, heading, lamps_lit, learn,
+  open_game, play,
 }
 import ./speaker { Speaker }
 
 with test_tabs, Speaker = FakeSpeaker {}, Narrator = FakeNarrator {}
 
 test "a line is kept as soon as it is turned, and a reload picks up at the next" {
-  tab = begin_first_line()
+  tab = begin("Line 1")
   learn(tab, "O-xx")
   expect tab.count(css("nav .passed")) == 0
   play(tab, "xxO-")
@@ -23,7 +23,7 @@ test "a line is kept as soon as it is turned, and a reload picks up at the next"
 }
 
 test "choosing another line silences this one, and hands back the space bar" {
-  tab = begin_first_line()
+  tab = begin("Line 1")
   play(tab, "O-xx")
   hushes = Speaker.hush.calls.size
   tab.click("Line 3")
@@ -54,24 +54,19 @@ test "each line is passed by its rhythm and then by that rhythm backward" {
     ("Line 7", "x.xO-x.xO-", "O-x.xO-x.x"),
     ("Line 8", "O-xx.xxO-x.x", "x.xO-xx.xxO-"),
   )
-  tab = open_game()
-  tab.set_frame_rate(5)
-  tab.click(title)
-  tab.press("space")
+  tab = begin(title)
   learn(tab, forward)
   play(tab, backward)
   expect heading(tab) == "That’s it" and tab.is_visible("{title}, passed")
 }
 
 test "the morning song waits for every line" {
-  tab = open_game_after(List.filled_by(7, i => "line-{i + 2}"))
+  tab = open_game(passed: every_line[1..])
   expect tab.is_disabled("The morning song, locked")
 }
 
 test "the morning song plays each hidden melody in turn, and ends with the whole poem" {
-  tab = open_game_after(List.filled_by(8, i => "line-{i + 1}"))
-  tab.click("The morning song")
-  tab.press("space")
+  tab = begin("The morning song", passed: every_line)
   expect heading(tab) == "Day follows night."
   wait(4s)
   expect heading(tab) == "Ahead lies river, not desert." and tab.count(css(".bird")) == 5
@@ -92,7 +87,7 @@ fn rhythms_of(words: [Text]) -> (Text, Text) {
 }
 
 test "the quarry has another line as soon as one is turned" {
-  tab = open_game_after([])
+  tab = open_game()
   tab.click("The quarry")
   words = tab.texts(css(".word"))
   (forward, backward) = rhythms_of(words)
@@ -106,7 +101,7 @@ test "the quarry has another line as soon as one is turned" {
 }
 
 test "the space bar carries on after Escape, though another lesson had the focus" {
-  tab = begin_first_line()
+  tab = begin("Line 1")
   tab.focus("Line 3")
   play(tab, "O-xx")
   tab.press("escape")
@@ -123,7 +118,7 @@ test "a keyboard can find out what a locked lesson is, and can't open it" {
 }
 
 test "Tab shows every tooltip that a mouse can see during a lesson" {
-  tab = begin_first_line()
+  tab = begin("Line 1")
   tab.focus("Line 1")
   var tips = Set<Text>()
   for _ in 0..tab.count(css("[data-tip]")) {
@@ -135,7 +130,7 @@ test "Tab shows every tooltip that a mouse can see during a lesson" {
 }
 
 test "the space bar carries on after a click on a locked lesson, which shows its name" {
-  tab = begin_lesson("Line 3")
+  tab = begin("Line 3")
   play(tab, "xx.xO-")
   tab.press("escape")
   click_anyway(tab, "Duet on line 5, locked")

@@ -1,7 +1,7 @@
-import test_tabs { BrowserTab, css, wait }
+import test_tabs { css, wait }
 import ./narrator { Narrator }
 import ./player {
-  FakeNarrator, FakeSpeaker, cues, heading, learn, next_line_start, open_game_after, play,
+  FakeNarrator, FakeSpeaker, begin, cues, heading, learn, next_line_start, open_game, play,
   wait_to_hear,
 }
 import ./speaker { Speaker }
@@ -9,13 +9,6 @@ import ./speaker { Speaker }
 with test_tabs, Speaker = FakeSpeaker {}, Narrator = FakeNarrator {}
 
 const forward = "O-O-x.xx"
-
-fn begin_duet() -> BrowserTab {
-  tab = open_game_after(["line-5"])
-  tab.click("Duet on line 5")
-  tab.press("space")
-  tab
-}
 
 // When each of the coming round's echoes starts and stops, from the start of its line.
 fn coming_echoes() -> List<(Int, Int)> {
@@ -25,7 +18,7 @@ fn coming_echoes() -> List<(Int, Int)> {
 }
 
 test "a duet is locked until its own line has been turned" {
-  tab = open_game_after(["line-7"])
+  tab = open_game(passed: ["line-7"])
   expect tab.is_disabled("Duet on line 5, locked") and tab.is_enabled("Duet on line 7")
   tab.click("Line 5")
   tab.press("right")
@@ -33,7 +26,7 @@ test "a duet is locked until its own line has been turned" {
 }
 
 test "the echo is the last clean pass, so what dragged in that now rushes" {
-  tab = begin_duet()
+  tab = begin("Duet on line 5", passed: ["line-5"])
   for late in [0, -50, 100] { play(tab, forward, late: late) }
 
   // The line is 3600 ms long. Its last tap was down from 3250 to 3340, and its first hold from 100.
@@ -44,7 +37,7 @@ test "the echo is the last clean pass, so what dragged in that now rushes" {
 }
 
 test "holding the line against the echo passes the duet" {
-  tab = begin_duet()
+  tab = begin("Duet on line 5", passed: ["line-5"])
   learn(tab, forward)
   play(tab, forward)
   expect heading(tab) == "Both ways at once"
@@ -53,7 +46,7 @@ test "holding the line against the echo passes the duet" {
 }
 
 test "only the lower row walks and turns, and the two rows set out from opposite ends" {
-  tab = begin_duet()
+  tab = begin("Duet on line 5", passed: ["line-5"])
   learn(tab, forward)
   wait(2s)
   expect tab.count(css(".upper [transform='translate(100 0) scale(1 1)']")) == 1

@@ -4,8 +4,8 @@ import ./birds { beats_in }
 import ./lessons { lessons }
 import ./narrator { Narrator }
 import ./player {
-  FakeNarrator, FakeSpeaker, detail, get_stuck, heading, lamps_lit, learn, next_line_start,
-  open_phone, play, wait_to_hear,
+  FakeNarrator, FakeSpeaker, detail, every_line, get_stuck, heading, lamps_lit, learn,
+  next_line_start, open_game, play, wait_to_hear,
 }
 import ./speaker { Speaker }
 import ./wall { Line, lines }
@@ -37,7 +37,7 @@ fn expect_in_sight(tab: BrowserTab, stage: Str, width: Int = 844, height: Int = 
 
 test "a phone that is held sideways shows the whole of the last duet" {
   set_time_limit(120s)
-  tab = open_phone(844, 390)
+  tab = open_game(passed: every_line, phone: (844, 390))
   tab.tap("Duet on line 8")
   expect_in_sight(tab, "Duet on line 8")
   tab.tap(css("#key"))
@@ -54,7 +54,7 @@ test "a phone that is held sideways shows the whole of the last duet" {
 test "every lesson is in sight as it opens, plays and pauses, even after a scroll" {
   set_time_limit(120s)
   (width, height) = each((844, 390), (667, 320), (932, 430), (568, 320), (320, 550))
-  tab = open_phone(width, height)
+  tab = open_game(passed: every_line, phone: (width, height))
   for i, lesson in lessons {
     tab.tap(css("nav button:nth-of-type({i + 1})"))
     expect_in_sight(tab, lesson.title, width, height)
@@ -90,7 +90,7 @@ fn expect_in_sight_on_every_screen(tab: BrowserTab, stage: Str) {
 
 test "every screen that is large enough shows two rows of birds with the longest words" {
   set_time_limit(240s)
-  tab = open_phone(320, 550)
+  tab = open_game(passed: every_line, phone: (320, 550))
   expect tab.count(css(".register")) == 2
   expect_in_sight_on_every_screen(tab, "Hieroglyphs are read from the end that the birds face")
   tab.tap("Duet on line 5")
@@ -99,10 +99,9 @@ test "every screen that is large enough shows two rows of birds with the longest
 
 test "every screen that is large enough shows a piece's name with the longest remark" {
   set_time_limit(240s)
-  tab = open_phone(320, 550)
+  tab = open_game(passed: every_line, phone: (320, 550))
   tab.tap("Line 3, passed")
   tab.tap(css("#key"))
-  tab.set_frame_rate(10)
   get_stuck(tab, "xx.xO-", last_try: "O-O-xx")
   wait_to_hear(next_line_start() - 900)
   expect detail(tab).starts_with("Let go of the second note, the quail chick’s, sooner. Play it")
@@ -112,7 +111,7 @@ test "every screen that is large enough shows a piece's name with the longest re
 
 test "sideways, a line is in sight as it turns, turns back and ends, though it was begun upright" {
   set_time_limit(120s)
-  tab = open_phone(390, 600)
+  tab = open_game(passed: every_line, phone: (390, 600))
   tab.tap("Line 1, passed")
   tab.tap(css("#key"))
   tab.resize(844, 390)
@@ -135,10 +134,9 @@ test "sideways, a line is in sight as it turns, turns back and ends, though it w
 
 test "a phone shows a piece's name with the rest of the game, clear of the birds" {
   set_time_limit(120s)
-  tab = open_phone(844, 390)
+  tab = open_game(passed: every_line, phone: (844, 390))
   tab.tap("Line 8, passed")
   tab.tap(css("#key"))
-  tab.set_frame_rate(10)
   get_stuck(tab, "O-xx.xxO-x.x", last_try: "x.x..xx.xxO-")
   for (width, height) in [(844, 390), (667, 320), (390, 844)] {
     tab.resize(width, height)
@@ -151,13 +149,12 @@ test "a phone shows a piece's name with the rest of the game, clear of the birds
 test "a small screen shows the birds and the piece's name once they have walked back" {
   set_time_limit(120s)
   (width, height) = each((375, 553), (320, 550), (960, 490))
-  tab = open_phone(width, height)
+  tab = open_game(passed: every_line, phone: (width, height))
   tab.tap("Duet on line 5")
   expect_in_sight(tab, "Duet on line 5", width, height)
   expect tab.count(css(".register")) == 2
   tab.tap("Line 3, passed")
   tab.tap(css("#key"))
-  tab.set_frame_rate(10)
   get_stuck(tab, "xx.xO-")
   wait_to_hear(next_line_start() - 900)
   expect_in_sight(tab, "The birds turn back", width, height)
@@ -166,7 +163,7 @@ test "a small screen shows the birds and the piece's name once they have walked 
 
 test "a second tap on the spot where Pause was keeps the lesson and its lamp" {
   set_time_limit(120s)
-  tab = open_phone(360, 640, passed: 0)
+  tab = open_game(phone: (360, 640))
   for _ in 0..2 { tab.tap(css("#key")) }
 
   play(tab, "O-xx")
@@ -184,7 +181,7 @@ test "a second tap on the spot where Pause was keeps the lesson and its lamp" {
 
 test "every screen that is large enough shows the whole poem after the morning song" {
   set_time_limit(240s)
-  tab = open_phone(844, 390)
+  tab = open_game(passed: every_line, phone: (844, 390))
   tab.tap("The morning song")
   tab.tap(css("#key"))
   wait(1m)
@@ -202,7 +199,7 @@ fn hear_song_until(tab: BrowserTab, line: Line) {
 
 test "a turned vulture's tail is clear of the chick beside it" {
   set_time_limit(120s)
-  tab = open_phone(844, 390)
+  tab = open_game(passed: every_line, phone: (844, 390))
   tab.tap("The morning song")
   for number in [6, 8] {
     hear_song_until(tab, lines[number - 1])
@@ -213,7 +210,7 @@ test "a turned vulture's tail is clear of the chick beside it" {
 test "a standing bird keeps within its own beats either way round, so it can have any neighbor" {
   set_time_limit(120s)
   is_turned = each(false, true)
-  tab = open_phone(844, 390)
+  tab = open_game(passed: every_line, phone: (844, 390))
   tab.tap("The morning song")
   for index, line in lines {
     if is_turned { hear_song_until(tab, line) } else { tab.tap("Line {index + 1}, passed") }
@@ -239,14 +236,14 @@ fn expect_legible_words(tab: BrowserTab) {
 }
 
 test "an upright phone has words that can be read under the longest line" {
-  tab = open_phone(390, 844)
+  tab = open_game(passed: every_line, phone: (390, 844))
   tab.tap("Line 8, passed")
   expect_legible_words(tab)
 }
 
 test "an upright phone has words that can be read under any line, including the quarry's" {
   set_time_limit(120s)
-  tab = open_phone(390, 844)
+  tab = open_game(passed: every_line, phone: (390, 844))
   for title in List.filled_by(8, i => "Line {i + 1}, passed") + List.filled(20, "The quarry") {
     tab.tap(title)
     expect_legible_words(tab)

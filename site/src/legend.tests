@@ -1,8 +1,8 @@
 import test_tabs { BrowserTab, css, wait }
 import ./narrator { Narrator }
 import ./player {
-  FakeNarrator, FakeSpeaker, heading, learn, next_line_start, open_game_after, play, play_presses,
-  wait_to_hear,
+  FakeNarrator, FakeSpeaker, begin, change_settings, every_line, heading, learn, next_line_start,
+  play, play_presses, wait_to_hear,
 }
 import ./speaker { Speaker }
 
@@ -21,15 +21,8 @@ fn expect_legend(tab: BrowserTab, stage: Str, vulture: Str) {
   expect facing_right(tab) == if vulture == rest_first { 3 } else { 0 }
 }
 
-fn begin(title: Str) -> BrowserTab {
-  tab = open_game_after(List.filled_by(8, i => "line-{i + 1}"))
-  tab.click(title)
-  tab.press("space")
-  tab
-}
-
 test "the legend puts the vulture's rest first from the turn until the birds turn back" {
-  tab = begin("Line 6, passed")
+  tab = begin("Line 6, passed", passed: every_line)
   expect_legend(tab, "Play along", tap_first)
   learn(tab, "O-xxO-xxx.")
   expect_legend(tab, "The birds turn round", rest_first)
@@ -67,14 +60,14 @@ test "doing as the legend says passes any lesson that has a vulture" {
     "Duet on line 7",
     "Duet on line 8",
   )
-  tab = begin(title)
+  tab = begin(title, passed: every_line)
   for _ in 0..4 { play(tab, as_the_legend_says(tab)) }
 
   expect heading(tab) == if title.starts_with("Duet") { "Both ways at once" } else { "That’s it" }
 }
 
 test "the legend stays turned through a lesson's ending, until the next is opened" {
-  tab = begin("Line 1, passed")
+  tab = begin("Line 1, passed", passed: every_line)
   learn(tab, "O-xx")
   play(tab, "xxO-")
   for stage in ["That’s it", "The hidden melody", "You turned it"] {
@@ -87,7 +80,7 @@ test "the legend stays turned through a lesson's ending, until the next is opene
 }
 
 test "the legend's pictures face right after one try that was played forward, and left after two" {
-  tab = begin("Line 3, passed")
+  tab = begin("Line 3, passed", passed: every_line)
   learn(tab, "xx.xO-")
   forward = [(0, 90), (450, 540), (1350, 1440), (1800, 2500)]
   play_presses(tab, 6, forward)
@@ -97,16 +90,12 @@ test "the legend's pictures face right after one try that was played forward, an
 }
 
 test "the legend stays turned at a new pace, but turns back when the lesson begins afresh" {
-  tab = begin("Line 1, passed")
+  tab = begin("Line 1, passed", passed: every_line)
   learn(tab, "O-xx")
-  tab.click("Open settings")
-  tab.type("Pace", "Gentle")
-  tab.click("Done")
+  change_settings(tab, [:pace("Gentle")])
   tab.press("space")
   expect_legend(tab, "The birds turn round", rest_first)
-  tab.click("Open settings")
-  tab.click("Help in pieces")
-  tab.click("Done")
+  change_settings(tab, [:flip("Help in pieces")])
   expect_legend(tab, "Paused", rest_first)
   tab.press("space")
   expect_legend(tab, "Play along", tap_first)
@@ -118,7 +107,7 @@ test "the legend never changes in a duet, or in the morning song" {
     ("Duet on line 5", 4, "You met yourself coming back"),
     ("The morning song", 0, "The whole wall, from its other end"),
   )
-  tab = begin(title)
+  tab = begin(title, passed: every_line)
   always(
     () => tab.texts(css(".legend small"))[2] == tap_first and facing_right(tab) == 0,
     () => {

@@ -1,7 +1,7 @@
 import test_tabs { role, wait }
 import ./player {
-  FakeNarrator, FakeSpeaker, begin_first_line, begin_lesson, being_said, cues, detail, learn,
-  next_line_start, open_game, open_game_after, play, play_presses, wait_to_hear,
+  FakeNarrator, FakeSpeaker, begin, being_said, cues, detail, learn, next_line_start, open_game,
+  play, play_presses, wait_to_hear,
 }
 import ./speaker { Speaker }
 
@@ -23,7 +23,7 @@ test "each step of a lesson is told aloud, with what the key will do" {
 }
 
 test "a slip is named each time, and never over the line" {
-  tab = begin_first_line()
+  tab = begin("Line 1")
   for _ in 0..2 {
     play(tab, "x.xx")
     expect being_said() == "Hold the first."
@@ -37,10 +37,7 @@ test "each turn is told aloud, with the way to play, and a try that is sat out g
     ("Line 3", "xx.xO-", "Backward."),
     ("Duet on line 5", "O-O-x.xx", "One row turns. You play forward."),
   )
-  tab = open_game_after(["line-5"])
-  tab.set_frame_rate(10)
-  tab.click(title)
-  tab.press("space")
+  tab = begin(title, passed: ["line-5"])
   learn(tab, rhythm)
   expect being_said() == on_turning
   play(tab, ".".repeat(rhythm.size))
@@ -50,7 +47,7 @@ test "each turn is told aloud, with the way to play, and a try that is sat out g
 }
 
 test "a pause is told aloud, with the way to carry on" {
-  begin_first_line().press("escape")
+  begin("Line 1").press("escape")
   expect being_said().starts_with("Paused.")
   expect being_said().ends_with("Press the key to carry on.")
 }
@@ -65,14 +62,14 @@ test "a spoken slip names the same note as the written one" {
   )
   var presses = [(0, 700), (900, 990), (1800, 1890), (2250, 2340)]
   presses[note] = press
-  tab = begin_lesson("Line 3")
+  tab = begin("Line 3")
   learn(tab, "xx.xO-")
   play_presses(tab, 6, presses)
   expect being_said() == spoken and detail(tab) == shown
 }
 
 test "a try that was played forward is a miss, and is told so even as the birds turn back" {
-  tab = begin_lesson("Line 3")
+  tab = begin("Line 3")
   learn(tab, "xx.xO-")
   for i, (words, shown) in [
     ("That was forward.", "That was forward. Begin from the other end."),
@@ -88,10 +85,7 @@ test "a try that was played forward is a miss, and is told so even as the birds 
 }
 
 test "a duet's last slip is said before its row turns back, and not over the line" {
-  tab = open_game_after(["line-5"])
-  tab.set_frame_rate(10)
-  tab.click("Duet on line 5")
-  tab.press("space")
+  tab = begin("Duet on line 5", passed: ["line-5"])
   learn(tab, "O-O-x.xx")
   for _ in 0..2 { play(tab, "O-O-xxxx") }
 
@@ -115,14 +109,14 @@ test "a pass with no more presses than notes is told which was early, and not th
       ("That was a press too many.", "Too many."),
     ),
   )
-  tab = begin_first_line()
+  tab = begin("Line 1")
   play_presses(tab, 4, presses)
   expect detail(tab) == shown and being_said() == spoken
   expect cues(sound => sound == :knock).size == 1
 }
 
 test "a backward try that comes in on the last stamp is early" {
-  tab = begin_lesson("Line 3")
+  tab = begin("Line 3")
   learn(tab, "xx.xO-")
   play_presses(tab, 6, [(-450, 225), (450, 540), (1350, 1440), (1800, 1890)])
   expect detail(tab) == "You were early on the first note, the owl’s."
@@ -131,7 +125,7 @@ test "a backward try that comes in on the last stamp is early" {
 
 test "the vulture's turned rule is given after a first try, and not as the birds turn back" {
   rest_after_rasp = [(0, 675), (900, 990), (1350, 1440), (2250, 2340)]
-  tab = begin_lesson("Line 3")
+  tab = begin("Line 3")
   for _ in 0..2 { play(tab, "xx.xO-") }
 
   for news in ["They turn back.", "Last two birds."] {

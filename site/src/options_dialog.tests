@@ -3,30 +3,21 @@ import test_tabs { BrowserTab, css, open_blank_tab, wait }
 import ./narrator { Narrator }
 import ./options { Options }
 import ./player {
-  FakeNarrator, FakeSpeaker, begin_first_line, being_said, cues, detail, heading, hold_each, learn,
-  next_line_start, open_game, open_game_after, open_phone, play, wait_to_hear,
+  FakeNarrator, FakeSpeaker, begin, being_said, change_settings, cues, detail, every_line, heading,
+  hold_each, learn, next_line_start, open_game, play, wait_to_hear,
 }
 import ./speaker { Speaker }
 
 with test_tabs, Speaker = FakeSpeaker {}, Narrator = FakeNarrator {}
 
-fn begin_with(switch: Str) -> BrowserTab {
-  tab = open_game()
-  for target in ["Open settings", switch, "Done"] { tab.click(target) }
-
-  tab.press("space")
-  tab.press("space")
-  tab
-}
-
 test "on one speaker every sound is in the middle, and the turn is still heard" {
-  learn(begin_with("One speaker"), "O-xx")
+  learn(begin("Line 1", settings: [:flip("One speaker")]), "O-xx")
   expect cues(_ => true).all(cue => cue.pan == 0)
   expect cues(sound => sound is :step(_) | :stamp(_)).size == 12
 }
 
 test "with ears only, the birds are hidden until the line is turned" {
-  tab = begin_with("Ears only")
+  tab = begin("Line 1", settings: [:flip("Ears only")])
   learn(tab, "O-xx")
   expect not tab.is_visible(css(".wall svg"))
   play(tab, "xxO-")
@@ -34,13 +25,13 @@ test "with ears only, the birds are hidden until the line is turned" {
 }
 
 test "the spoken guide can be turned off" {
-  tab = begin_with("Spoken guide")
+  tab = begin("Line 1", settings: [:flip("Spoken guide")])
   tab.click("Pause")
   expect heading(tab) == "Paused" and being_said() == ""
 }
 
 test "the settings pause the game, and a new pace keeps the lamp" {
-  tab = begin_first_line()
+  tab = begin("Line 1")
   play(tab, "O-xx")
   tab.click("Open settings")
   expect tab.is_visible("Changing the pace keeps your place.")
@@ -53,12 +44,10 @@ test "the settings pause the game, and a new pace keeps the lamp" {
 }
 
 test "a sound delay makes late playing right, and is kept" {
-  tab = begin_first_line()
+  tab = begin("Line 1")
   play(tab, "O-xx", late: 250)
   expect detail(tab) == "You were late on the first note, the owl’s."
-  tab.click("Open settings")
-  tab.type("Sound delay", "250")
-  tab.click("Done")
+  change_settings(tab, [:delay(250)])
   tab.press("space")
   play(tab, "O-xx", late: 250)
   expect detail(tab) == "Clean. 2 more, and the birds will turn."
@@ -68,19 +57,9 @@ test "a sound delay makes late playing right, and is kept" {
   expect tab.is_visible("Sound delay: 250 ms")
 }
 
-fn begin_with_delay(title: Str, delay: Int) -> BrowserTab {
-  tab = open_game()
-  tab.click("Open settings")
-  tab.type("Sound delay", "{delay}")
-  tab.click("Done")
-  tab.click(title)
-  tab.press("space")
-  tab
-}
-
 test "the sound delay moves a release as far as it moves a press" {
   delay = each(-100, 500)
-  tab = begin_with_delay("Line 1", delay)
+  tab = begin("Line 1", settings: [:delay(delay)])
 
   // The owl has to be held until 450, and the last chick let go before 2025.
   for (owl_ends, chick_ends, remark) in [
@@ -98,7 +77,7 @@ test "the sound delay moves a release as far as it moves a press" {
 
 test "a pass is judged half a beat after its end has been heard, whatever the sound delay" {
   delay = each(-100, 0, 500)
-  tab = begin_with_delay("Line 1", delay)
+  tab = begin("Line 1", settings: [:delay(delay)])
   tab.set_frame_rate(50)
   start = next_line_start() + delay
   hold_each(tab, start, [(0, 700), (900, 980), (1350, 1430)])
@@ -113,7 +92,7 @@ test "a tap late in a closing rest is noticed, whatever the sound delay" {
   (tap, remark) =
     each((4300, "Leave a rest after the vulture’s rasp."), (4480, "That was a press too many."))
   delay = each(0, 500)
-  tab = begin_with_delay("Line 6", delay)
+  tab = begin("Line 6", settings: [:delay(delay)])
   start = next_line_start() + delay
   hold_each(tab, start, [(0, 700), (900, 980), (1350, 1430), (1800, 2500), (2700, 2780)])
   hold_each(tab, start, [(3150, 3230), (3600, 3680), (tap, tap + 80)])
@@ -122,7 +101,7 @@ test "a tap late in a closing rest is noticed, whatever the sound delay" {
 }
 
 test "the longest sound delay costs none of the warning, and keeps the pulse" {
-  tab = begin_with_delay("Line 1", 500)
+  tab = begin("Line 1", settings: [:delay(500)])
   for _ in 0..3 { play(tab, "O-xx", late: 500) }
 
   warning = cues(sound => sound is :step(_) | :stamp(_))
@@ -155,24 +134,18 @@ test "settings that were saved before there were pieces are kept, with that help
 }
 
 test "turning help in pieces back on starts the lesson afresh, and a mere pause doesn't" {
-  tab = begin_with("Help in pieces")
+  tab = begin("Line 1", settings: [:flip("Help in pieces")])
   play(tab, "O-xx")
   tab.press("escape")
   tab.press("space")
   expect tab.count(css(".flame")) == 1
-  for target in ["Open settings", "Help in pieces", "Done"] { tab.click(target) }
-
+  change_settings(tab, [:flip("Help in pieces")])
   tab.press("space")
   expect heading(tab) == "Play along" and tab.count(css(".flame")) == 0
 }
 
 test "with help in pieces off, the morning song carries on from the verse where it was paused" {
-  tab = open_game_after(List.filled_by(8, i => "line-{i + 1}"))
-  for target in ["Open settings", "Help in pieces", "Done", "The morning song"] {
-    tab.click(target)
-  }
-
-  tab.press("space")
+  tab = begin("The morning song", passed: every_line, settings: [:flip("Help in pieces")])
   wait(4s)
   tab.press("escape")
   tab.press("space")
@@ -180,7 +153,7 @@ test "with help in pieces off, the morning song carries on from the verse where 
 }
 
 test "the guide asks for the key once the settings have closed, and not while they have the space bar" {
-  tab = begin_first_line()
+  tab = begin("Line 1")
   tab.click("Open settings")
   expect heading(tab) == "Paused" and being_said() == ""
   if each(true, false) { tab.click("Done") } else { tab.press("escape") }
@@ -190,7 +163,7 @@ test "the guide asks for the key once the settings have closed, and not while th
 }
 
 fn open_settings_sideways() -> BrowserTab {
-  tab = open_phone(844, 390)
+  tab = open_game(passed: every_line, phone: (844, 390))
   tab.tap("Open settings")
   tab
 }

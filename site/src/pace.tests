@@ -3,9 +3,9 @@ import test_tabs { BrowserTab, css, wait }
 import ./cue { Sound }
 import ./narrator { Narrator }
 import ./player {
-  FakeNarrator, FakeSpeaker, begin_first_line, begin_lesson, being_said, cues, detail, get_stuck,
-  heading, hold_each, lamps_lit, learn, name_shown, next_line_start, open_game_after, play,
-  play_presses, sit_out, wait_to_hear,
+  FakeNarrator, FakeSpeaker, begin, being_said, change_settings, cues, every_line, get_stuck,
+  heading, hold_each, lamps_lit, learn, name_shown, next_line_start, play, play_presses, sit_out,
+  wait_to_hear,
 }
 import ./speaker { Speaker }
 import ./wall { lines }
@@ -20,9 +20,7 @@ const eighth_line = "O-xx.xxO-x.x"
 
 // Picks a pace and carries on. Returns how many cues had been sent by then, for `times_since`.
 fn choose(tab: BrowserTab, pace: Str) -> Int {
-  tab.click("Open settings")
-  tab.type("Pace", pace)
-  tab.click("Done")
+  change_settings(tab, [:pace(pace)])
   mark = Speaker.play.calls.size
   tab.press("space")
   mark
@@ -41,7 +39,7 @@ fn verdicts() -> List<Sound> {
 }
 
 test "a new pace keeps the lamps, and the interrupted pass begins again unjudged" {
-  tab = begin_lesson("Line 3")
+  tab = begin("Line 3")
   for _ in 0..2 { play(tab, third_line) }
 
   hold_each(tab, next_line_start(), [(0, 90), (450, 540)])
@@ -55,7 +53,7 @@ test "a new pace keeps the lamps, and the interrupted pass begins again unjudged
 }
 
 test "a first backward try gets its whole warning at the new pace, and is judged at that" {
-  tab = begin_lesson("Line 3")
+  tab = begin("Line 3")
   learn(tab, third_line)
   wait_to_hear(next_line_start() + 600)
   mark = choose(tab, "Gentle")
@@ -74,7 +72,7 @@ test "a first backward try gets its whole warning at the new pace, and is judged
 }
 
 test "a second backward try is still the second at a new pace, and has only its count" {
-  tab = begin_lesson("Line 3")
+  tab = begin("Line 3")
   learn(tab, third_line)
   sit_out(tab, third_line)
   wait_to_hear(next_line_start() + 600)
@@ -90,7 +88,7 @@ test "a second backward try is still the second at a new pace, and has only its 
 }
 
 test "a new pace keeps the piece, and the pieces go on from there" {
-  tab = begin_lesson("Line 8")
+  tab = begin("Line 8")
   get_stuck(tab, eighth_line)
   for rhythm in ["O-x.x", "x.xO-"] { play(tab, rhythm) }
 
@@ -110,7 +108,7 @@ test "a new pace keeps the piece, and the pieces go on from there" {
 }
 
 test "two changes in one pass keep how often the birds have turned back" {
-  tab = begin_lesson("Line 8")
+  tab = begin("Line 8")
   learn(tab, eighth_line)
   for _ in 0..2 { sit_out(tab, eighth_line) }
 
@@ -124,13 +122,10 @@ test "two changes in one pass keep how often the birds have turned back" {
 }
 
 test "a new pace and a change to help in pieces together start the lesson afresh" {
-  tab = begin_lesson("Line 8")
+  tab = begin("Line 8")
   get_stuck(tab, eighth_line)
   expect name_shown(tab) == "Last three birds"
-  tab.click("Open settings")
-  tab.type("Pace", "Gentle")
-  for target in ["Help in pieces", "Done"] { tab.click(target) }
-
+  change_settings(tab, [:pace("Gentle"), :flip("Help in pieces")])
   mark = Speaker.play.calls.size
   tab.press("space")
   expect times_since(mark, next_line_start(gentle), sound => sound is :song(_, _))
@@ -141,7 +136,7 @@ test "a new pace and a change to help in pieces together start the lesson afresh
 test "the birds' answer or the melody begins again at a new pace, and the lesson still ends" {
   (stage, since_the_try, songs) =
     each(("That’s it", 1s, [0, 360, 720].list()), ("The hidden melody", 4s, List<Int>()))
-  tab = begin_first_line()
+  tab = begin("Line 1")
   learn(tab, "O-xx")
   play(tab, "xxO-")
   wait(since_the_try)
@@ -157,9 +152,7 @@ test "the birds' answer or the melody begins again at a new pace, and the lesson
 }
 
 test "the morning song begins its line again at a new pace, and the others follow at that" {
-  tab = open_game_after(List.filled_by(8, i => "line-{i + 1}"))
-  tab.click("The morning song")
-  tab.press("space")
+  tab = begin("The morning song", passed: every_line)
   wait(8500ms)
   expect heading(tab) == lines[2].turned
   mark = choose(tab, "Brisk")
@@ -175,9 +168,7 @@ test "the morning song begins its line again at a new pace, and the others follo
 }
 
 test "a duet's echo is still the player's own pass, at whatever pace the duet has come to" {
-  tab = open_game_after(["line-5"])
-  tab.click("Duet on line 5")
-  tab.press("space")
+  tab = begin("Duet on line 5", passed: ["line-5"])
   for _ in 0..2 { play(tab, "O-O-x.xx") }
 
   play_presses(tab, 8, [(-33, 700), (901, 1602), (1853, 1944), (2700, 2791), (3252, 3343)])
@@ -203,9 +194,7 @@ test "a duet's echo is still the player's own pass, at whatever pace the duet ha
 }
 
 test "a pass that is recorded after a new pace comes back just as it was played" {
-  tab = open_game_after(["line-5"])
-  tab.click("Duet on line 5")
-  tab.press("space")
+  tab = begin("Duet on line 5", passed: ["line-5"])
   for _ in 0..2 { play(tab, "O-O-x.xx") }
 
   mark = choose(tab, "Gentle")
@@ -221,7 +210,7 @@ test "a whole pass that is interrupted before its verdict neither wins nor loses
     ([(0, 90), (450, 540), (900, 1600)].list(), "Gentle", gentle),
     ([(0, 90)].list(), "Brisk", brisk),
   )
-  tab = begin_first_line()
+  tab = begin("Line 1")
   learn(tab, "O-xx")
   start = next_line_start()
   hold_each(tab, start, presses)

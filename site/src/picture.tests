@@ -1,7 +1,7 @@
 import test_tabs { BrowserTab, css, wait }
 import ./narrator { Narrator }
 import ./player {
-  FakeNarrator, FakeSpeaker, begin_first_line, hold_each, learn, next_line_start, open_game, play,
+  FakeNarrator, FakeSpeaker, begin, hold_each, learn, next_line_start, open_game, play,
   wait_to_hear,
 }
 import ./speaker { Speaker }
@@ -11,7 +11,7 @@ with test_tabs, Speaker = FakeSpeaker {}, Narrator = FakeNarrator {}
 fn owl_transform(tab: BrowserTab) -> Text? { tab.attribute(css(".bird:has(.owl)"), "transform") }
 
 test "the wall counts in, and lights each bird as it is heard" {
-  tab = begin_first_line()
+  tab = begin("Line 1")
   start = next_line_start()
   wait_to_hear(start - 50)
   expect tab.texts(css(".count")) == ["4"] and tab.count(css(".singing")) == 0
@@ -22,7 +22,7 @@ test "the wall counts in, and lights each bird as it is heard" {
 }
 
 test "a clean pass lights a lamp, and each press leaves a mark" {
-  tab = begin_first_line()
+  tab = begin("Line 1")
   play(tab, "O-xx")
   expect tab.count(css(".flame")) == 1 and tab.count(css(".ink.good")) == 3
   play(tab, "x.xx")
@@ -31,9 +31,7 @@ test "a clean pass lights a lamp, and each press leaves a mark" {
 }
 
 test "each owl that a tap has outlasted is marked as a slip" {
-  tab = open_game()
-  tab.click("Line 2")
-  tab.press("space")
+  tab = begin("Line 2")
   for (last_tap, slips) in [(499, 0), (500, 1), (600, 2)] {
     hold_each(tab, next_line_start(), [
       (0, 600),
@@ -49,7 +47,7 @@ test "each owl that a tap has outlasted is marked as a slip" {
 }
 
 test "turned birds keep their places, keep still, and are played from the right" {
-  tab = begin_first_line()
+  tab = begin("Line 1")
   expect owl_transform(tab) == "translate(100 0) scale(1 1)"
   learn(tab, "O-xx")
   wait_to_hear(next_line_start())
@@ -66,7 +64,7 @@ test "turned birds keep their places, keep still, and are played from the right"
 }
 
 test "the sun rises on a turned line, and its melody is drawn in stars" {
-  tab = begin_first_line()
+  tab = begin("Line 1")
   learn(tab, "O-xx")
   expect tab.count(css(".dawn")) == 0
   play(tab, "xxO-")

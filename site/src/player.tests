@@ -1,6 +1,6 @@
 // A fake speaker and narrator, and a player who finds each line's start by listening.
 import json
-import test_tabs { BrowserTab, css, open_blank_tab, open_tab, wait }
+import test_tabs { BrowserTab, css, open_blank_tab, wait }
 import ./birds { Pitch }
 import ./cue { Cue, Sound }
 import ./narrator { Narrator }
@@ -60,47 +60,53 @@ pub fn next_line_start(beat: Int = 450) -> Int {
   count.at + beat
 }
 
-pub fn open_game() -> BrowserTab {
-  tab = open_tab("/")
-  tab.set_frame_rate(10)
-  tab
-}
+// Every frame has to be run, so fewer make a test quicker. With fewer than this, a pass that lacks
+// presses may not have been judged when `play` returns. A test sets its own rate only to try that.
+const frame_rate = 10
 
-// Opens the game for someone who has passed these lessons.
-pub fn open_game_after(passed: [Text]) -> BrowserTab {
-  tab = open_blank_tab()
-  tab.store(:local, "progress", json.encode(Progress { passed }))
-  tab.visit("/")
-  tab.set_frame_rate(5)
-  tab
-}
+// Having passed these unlocks every lesson.
+pub const every_line: List<Text> = List.filled_by(8, i => "line-{i + 1}")
 
-// Opens the game on a phone, for someone who has passed that many lines. Eight unlock every lesson.
-pub fn open_phone(width: Int, height: Int, passed: Int = 8) -> BrowserTab {
+// Opens the game for someone who has passed these lessons. `phone` is a touch screen's size.
+pub fn open_game(passed: [Text] = [], phone: (Int, Int)? = none) -> BrowserTab {
   tab = open_blank_tab()
-  tab.add_touch_screen()
-  tab.resize(width, height)
-  tab.store(:local, "progress", json.encode(Progress {
-    passed: List.filled_by(passed, i => "line-{i + 1}"),
-  }))
+  if phone is some((width, height)) {
+    tab.add_touch_screen()
+    tab.resize(width, height)
+  }
+
+  if not passed.is_empty() {
+    tab.store(:local, "progress", json.encode(Progress { passed }))
+  }
 
   tab.visit("/")
-  tab.set_frame_rate(5)
+  tab.set_frame_rate(frame_rate)
   tab
 }
 
-pub fn begin_first_line() -> BrowserTab {
-  tab = open_game()
-  tab.press("space")
+// Opens the game, makes any changes in Settings, and begins the lesson whose button has this label.
+pub fn begin(label: Str, passed: [Text] = [], settings: [Change] = []) -> BrowserTab {
+  tab = open_game(passed: passed)
+  if not settings.is_empty() { change_settings(tab, settings) }
+  tab.click(label)
   tab.press("space")
   tab
 }
 
-pub fn begin_lesson(title: Str) -> BrowserTab {
-  tab = open_game()
-  tab.click(title)
-  tab.press("space")
-  tab
+pub type Change = flip(switch: Text) | pace(title: Text) | delay(Int)
+
+// Makes these changes in one visit to Settings, which pauses any lesson.
+pub fn change_settings(tab: BrowserTab, changes: [Change]) {
+  tab.click("Open settings")
+  for change in changes {
+    match change {
+      :flip(switch) => tab.click(switch)
+      :pace(title) => tab.type("Pace", title)
+      :delay(delay) => tab.type("Sound delay", "{delay}")
+    }
+  }
+
+  tab.click("Done")
 }
 
 // `click` refuses a control that is disabled, and a mouse doesn't.

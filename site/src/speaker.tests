@@ -1,6 +1,6 @@
 import test_tabs { css }
 import ./birds { Bird }
-import ./player { begin_first_line, heading, open_game }
+import ./player { begin, heading, open_game }
 
 test "a real browser accepts the birds' voices, a round, the pipe and a pause" with test_tabs {
   tab = open_game()
@@ -14,7 +14,7 @@ test "a real browser accepts the birds' voices, a round, the pipe and a pause" w
 }
 
 test "the page can be reloaded in the middle of a round" with test_tabs {
-  tab = begin_first_line()
+  tab = begin("Line 1")
   tab.reload()
   tab.press("space")
   expect heading(tab) == "Line 1"

@@ -5,8 +5,8 @@ import ./cue { Cue, Sound }
 import ./narrator { Narrator }
 import ./pieces { piece_sizes }
 import ./player {
-  FakeNarrator, FakeSpeaker, begin_lesson, being_said, cues, detail, get_stuck, heading, lamps_lit,
-  learn, name_shown, next_line_start, open_game_after, play, play_presses, sit_out, wait_to_hear,
+  Change, FakeNarrator, FakeSpeaker, begin, being_said, change_settings, cues, detail, get_stuck,
+  heading, lamps_lit, learn, name_shown, next_line_start, play, play_presses, sit_out, wait_to_hear,
 }
 import ./speaker { Speaker }
 import ./wall { lines }
@@ -32,7 +32,7 @@ fn birds_singing() -> Int {
 }
 
 fn stuck_on_line_eight() -> BrowserTab {
-  tab = begin_lesson("Line 8")
+  tab = begin("Line 8")
   get_stuck(tab, all_eight, last_try: "x.x..xx.xxO-")
   tab
 }
@@ -49,7 +49,7 @@ test "each line is built up through its pieces, and only the whole of it is sung
     (7, "xO- xO-x.xO- x.xO-x.xO-"),
     (8, "O-x.x xxO-x.x xx.xxO-x.x O-xx.xxO-x.x"),
   )
-  tab = begin_lesson("Line {number}")
+  tab = begin("Line {number}")
   rhythms = spelled.words().list()
   get_stuck(tab, rhythms[rhythms.size - 1])
   for i, rhythm in rhythms {
@@ -86,7 +86,7 @@ table bird_of(call: Str) -> (Bird, Str) {
 }
 
 test "a line from the quarry is built up through its pieces too" {
-  tab = begin_lesson("The quarry")
+  tab = begin("The quarry")
   calls = tab.texts(css(".word"))
   rhythms = calls.map(call => "{bird_of(call).1}")
   sizes = piece_sizes(calls.map(call => Glyph { bird: bird_of(call).0, pitch: :do }))
@@ -172,8 +172,7 @@ test "a fresh start forgets the piece, the lamps and how often the birds turned 
   } else {
     // The lesson begins with the other setting, and then again with the first.
     for _ in 0..2 {
-      for target in ["Open settings", control, "Done"] { tab.click(target) }
-
+      change_settings(tab, [:flip(control)])
       tab.press("space")
       expect tab.count(css(".dimmed, .piece")) == 0 and lamps_lit(tab) == 0
     }
@@ -195,7 +194,7 @@ test "a try at a piece is remarked on as if the piece were the line" {
     ([(0, 90), (450, 1200)].list(), "That was forward."),
     ([(0, 700), (900, 990), (1350, 1440)].list(), "Too many."),
   )
-  tab = begin_lesson("Line 3")
+  tab = begin("Line 3")
   get_stuck(tab, "xx.xO-")
   play(tab, "xx.")
   expect being_said() == "Hold the second."
@@ -223,9 +222,8 @@ test "a piece's birds are lit and marked in their usual places, and the arrow is
 }
 
 test "with ears only, the piece is named, but every bird is hidden until the whole line is right" {
-  tab = begin_lesson("Line 3")
-  for target in ["Open settings", "Ears only", "Done"] { tab.click(target) }
-
+  tab = begin("Line 3")
+  change_settings(tab, [:flip("Ears only")])
   tab.press("space")
   get_stuck(tab, "xx.xO-")
   for rhythm in ["xO-", "O-x", "xx.xO-", "O-x.xx"] {
@@ -239,14 +237,8 @@ test "with ears only, the piece is named, but every bird is hidden until the who
 test "a duet has no pieces, and nor has a line if that help is off" {
   (title, rhythm, birds, is_off) =
     each(("Duet on line 5", "O-O-x.xx", 5, false), ("Line 8", "O-xx.xxO-x.x", 8, true))
-  tab = open_game_after(["line-5"])
-  tab.set_frame_rate(10)
-  if is_off {
-    for target in ["Open settings", "Help in pieces", "Done"] { tab.click(target) }
-  }
-
-  tab.click(title)
-  tab.press("space")
+  settings: List<Change> = if is_off { [:flip("Help in pieces")] } else { [] }
+  tab = begin(title, passed: ["line-5"], settings: settings)
   get_stuck(tab, rhythm)
   expect birds_singing() == birds and being_said() == "They turn back. Play along."
   expect tab.count(css(".dimmed, .piece")) == 0 and lamps_lit(tab) == 2

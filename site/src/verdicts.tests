@@ -4,8 +4,8 @@ import ./cue { Sound }
 import ./judge { Pace }
 import ./narrator { Narrator }
 import ./player {
-  FakeNarrator, FakeSpeaker, begin_first_line, being_said, cues, detail, heading, hold_each, learn,
-  next_line_start, open_game_after, play,
+  FakeNarrator, FakeSpeaker, begin, being_said, cues, detail, heading, hold_each, learn,
+  next_line_start, play,
 }
 import ./speaker { Speaker }
 
@@ -14,7 +14,7 @@ with test_tabs, Speaker = FakeSpeaker {}, Narrator = FakeNarrator {}
 fn times_of(is_wanted: fn(Sound) -> Bool) -> List<Int> { cues(is_wanted).map(cue => cue.at) }
 
 test "a knock comes a beat before the stamps or the steps" with Speaker = FakeSpeaker { lag: 40 } {
-  tab = begin_first_line()
+  tab = begin("Line 1")
   learn(tab, "O-xx")
   for _ in 0..2 { play(tab, "xx..") }
 
@@ -24,7 +24,7 @@ test "a knock comes a beat before the stamps or the steps" with Speaker = FakeSp
 }
 
 test "a bell comes a beat before the whole warning, or the birds' answer" {
-  tab = begin_first_line()
+  tab = begin("Line 1")
   learn(tab, "O-xx")
   play(tab, "xxO-")
   bells = times_of(sound => sound is :bell(_))
@@ -35,7 +35,7 @@ test "a bell comes a beat before the whole warning, or the birds' answer" {
 }
 
 test "a bell that is on time holds nothing up" with Speaker = FakeSpeaker { lag: 0 } {
-  tab = begin_first_line()
+  tab = begin("Line 1")
   line_end = next_line_start() + 1800
   play(tab, "O-xx")
   expect times_of(sound => sound is :bell(_)) == [line_end + 450]
@@ -43,7 +43,7 @@ test "a bell that is on time holds nothing up" with Speaker = FakeSpeaker { lag:
 }
 
 test "a pass that is only listened to leaves no beat for a verdict" {
-  tab = begin_first_line()
+  tab = begin("Line 1")
   line_end = next_line_start() + 1800
   play(tab, "....")
   expect times_of(sound => sound is :clap(_))[4] == line_end + 900
@@ -72,14 +72,8 @@ test "each verdict has just one beat to itself, at any pace and delay, and on a 
   )
   pace = Pace.all[each(0..3)]
   (delay, frame_rate) = each((-100, 20), (0, 5), (500, 5), (0, 1))
-  tab = open_game_after(["line-5"])
+  tab = begin(title, passed: ["line-5"], settings: [:pace(pace.title), :delay(delay)])
   tab.set_frame_rate(frame_rate)
-  tab.click("Open settings")
-  tab.type("Pace", pace.title)
-  tab.type("Sound delay", "{delay}")
-  tab.click("Done")
-  tab.click(title)
-  tab.press("space")
   for rhythm in passes {
     play(tab, rhythm, late: delay, beat: pace.beat)
     wait(2s / frame_rate)
@@ -102,9 +96,7 @@ test "a pass gets a bell and a lamp only if its holds are longer than its taps" 
     ("Line 1", [(0, 900), (900, 1350), (1350, 2000)].list(), true),
     ("Line 1", [(150, 450), (900, 990), (1350, 1440)].list(), true),
   )
-  tab = open_game_after([])
-  tab.click(title)
-  tab.press("space")
+  tab = begin(title)
   hold_each(tab, next_line_start(), presses)
   wait(1s)
   verdicts = cues(sound => sound is :bell(_) | :knock).map(cue => cue.sound)
@@ -122,9 +114,7 @@ test "a hold has to be longer than a tap backward, and in a duet" {
     ("Line 5, passed", [(0, 90), (450, 1050), (1350, 1440), (1800, 2500), (2700, 3200)], "fifth"),
     ("Duet on line 5", [(0, 700), (900, 1400), (1800, 2400), (2700, 2790), (3150, 3240)], "second"),
   )
-  tab = open_game_after(["line-5"])
-  tab.click(title)
-  tab.press("space")
+  tab = begin(title, passed: ["line-5"])
   learn(tab, "O-O-x.xx")
   hold_each(tab, next_line_start(), presses)
   wait(1s)
