@@ -3,6 +3,7 @@ import ./player {
   FakeNarrator, FakeSpeaker, begin, change_settings, cues, detail, heading, latency, learn,
   next_line_start, open_game, play, wait_to_hear,
 }
+import ./rhythms { line_6 }
 
 with test_tabs, Speaker = FakeSpeaker {}, Narrator = FakeNarrator {}
 
@@ -182,7 +183,7 @@ test "a touch that is interrupted lets go of the key" {
 
 test "a key that has been down since before the verdict can't be held over an opening rest" {
   tab = begin("Line 6")
-  learn(tab, "O-xxO-xxx.")
+  learn(tab, line_6)
   wait_to_hear(next_line_start() + 4500)
   tab.key_down("space")
   wait(1s)

@@ -4,6 +4,7 @@ import ./player {
   FakeNarrator, FakeSpeaker, begin, click_anyway, cues, every_line, heading, lamps_lit, learn,
   open_game, play,
 }
+import ./rhythms { backward, line_2, line_3, line_4, line_5, line_6, line_7, line_8, rhythm_of }
 import ./speaker { Speaker }
 
 with test_tabs, Speaker = FakeSpeaker {}, Narrator = FakeNarrator {}
@@ -30,7 +31,7 @@ test "choosing another line silences this one, and hands back the space bar" {
   expect Speaker.hush.calls.size == hushes + 1
   expect tab.texts(css(".word")) == ["song", "slowly", "becomes", "stone"]
   tab.press("space")
-  expect heading(tab) == "Play along" and tab.count(css(".flame")) == 0
+  expect heading(tab) == "Play along" and lamps_lit(tab) == 0
 }
 
 test "the arrow keys choose a lesson, but not in the middle of one" {
@@ -45,18 +46,18 @@ test "the arrow keys choose a lesson, but not in the middle of one" {
 
 test "each line is passed by its rhythm and then by that rhythm backward" {
   set_time_limit(5m)
-  (title, forward, backward) = each(
-    ("Line 2", "O-xxO-x", "xO-xxO-"),
-    ("Line 3", "xx.xO-", "O-x.xx"),
-    ("Line 4", "O-x.xxxO-", "O-xxx.xO-"),
-    ("Line 5", "O-O-x.xx", "xx.xO-O-"),
-    ("Line 6", "O-xxO-xxx.", ".xxxO-xxO-"),
-    ("Line 7", "x.xO-x.xO-", "O-x.xO-x.x"),
-    ("Line 8", "O-xx.xxO-x.x", "x.xO-xx.xxO-"),
+  (title, forward, turned) = each(
+    ("Line 2", line_2, "xO-xxO-"),
+    ("Line 3", line_3, "O-x.xx"),
+    ("Line 4", line_4, "O-xxx.xO-"),
+    ("Line 5", line_5, "xx.xO-O-"),
+    ("Line 6", line_6, ".xxxO-xxO-"),
+    ("Line 7", line_7, "O-x.xO-x.x"),
+    ("Line 8", line_8, "x.xO-xx.xxO-"),
   )
   tab = begin(title)
   learn(tab, forward)
-  play(tab, backward)
+  play(tab, turned)
   expect heading(tab) == "That’s it" and tab.is_visible("{title}, passed")
 }
 
@@ -76,24 +77,13 @@ test "the morning song plays each hidden melody in turn, and ends with the whole
   expect tab.is_visible("The morning song, passed")
 }
 
-// Spells the rhythm of the birds on the wall, as they are carved and as they will be when turned.
-fn rhythms_of(words: [Text]) -> (Text, Text) {
-  forward = words.join("").replace("kraa", "x.")
-  backward = words.reversed().join("").replace("kraa", ".x")
-  (
-    forward.replace("hoo", "O-").replace("pip", "x"),
-    backward.replace("hoo", "O-").replace("pip", "x"),
-  )
-}
-
 test "the quarry has another line as soon as one is turned" {
   tab = open_game()
   tab.click("The quarry")
   words = tab.texts(css(".word"))
-  (forward, backward) = rhythms_of(words)
   tab.press("space")
-  learn(tab, forward)
-  play(tab, backward)
+  learn(tab, rhythm_of(words))
+  play(tab, backward(rhythm_of(words)))
   wait(15s)
   expect heading(tab) == "You turned it"
   tab.press("space")
@@ -106,7 +96,7 @@ test "the space bar carries on after Escape, though another lesson had the focus
   play(tab, "O-xx")
   tab.press("escape")
   tab.press("space")
-  expect heading(tab) == "Play along" and tab.count(css(".flame")) == 1
+  expect heading(tab) == "Play along" and lamps_lit(tab) == 1
 }
 
 test "a keyboard can find out what a locked lesson is, and can't open it" {
@@ -131,7 +121,7 @@ test "Tab shows every tooltip that a mouse can see during a lesson" {
 
 test "the space bar carries on after a click on a locked lesson, which shows its name" {
   tab = begin("Line 3")
-  play(tab, "xx.xO-")
+  play(tab, line_3)
   tab.press("escape")
   click_anyway(tab, "Duet on line 5, locked")
   expect heading(tab) == "Paused" and tab.is_focused("Duet on line 5, locked")

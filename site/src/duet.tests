@@ -4,11 +4,10 @@ import ./player {
   FakeNarrator, FakeSpeaker, begin, cues, heading, learn, next_line_start, open_game, play,
   wait_to_hear,
 }
+import ./rhythms { line_5 }
 import ./speaker { Speaker }
 
 with test_tabs, Speaker = FakeSpeaker {}, Narrator = FakeNarrator {}
-
-const forward = "O-O-x.xx"
 
 // When each of the coming round's echoes starts and stops, from the start of its line.
 fn coming_echoes() -> List<(Int, Int)> {
@@ -27,7 +26,7 @@ test "a duet is locked until its own line has been turned" {
 
 test "the echo is the last clean pass, so what dragged in that now rushes" {
   tab = begin("Duet on line 5", passed: ["line-5"])
-  for late in [0, -50, 100] { play(tab, forward, late: late) }
+  for late in [0, -50, 100] { play(tab, line_5, late: late) }
 
   // The line is 3600 ms long. Its last tap was down from 3250 to 3340, and its first hold from 100.
   reversed: List<(Int, Int)> = [(260, 350), (710, 800), (1610, 1700), (1925, 2600), (2825, 3500)]
@@ -38,8 +37,8 @@ test "the echo is the last clean pass, so what dragged in that now rushes" {
 
 test "holding the line against the echo passes the duet" {
   tab = begin("Duet on line 5", passed: ["line-5"])
-  learn(tab, forward)
-  play(tab, forward)
+  learn(tab, line_5)
+  play(tab, line_5)
   expect heading(tab) == "Both ways at once"
   wait(5s)
   expect heading(tab) == "You met yourself coming back" and tab.is_visible("Duet on line 5, passed")
@@ -47,7 +46,7 @@ test "holding the line against the echo passes the duet" {
 
 test "only the lower row walks and turns, and the two rows set out from opposite ends" {
   tab = begin("Duet on line 5", passed: ["line-5"])
-  learn(tab, forward)
+  learn(tab, line_5)
   wait(2s)
   expect tab.count(css(".upper [transform='translate(100 0) scale(1 1)']")) == 1
   expect tab.count(css(".lower [transform^='translate(100 ']")) == 0

@@ -7,6 +7,7 @@ import ./player {
   FakeNarrator, FakeSpeaker, detail, every_line, get_stuck, heading, lamps_lit, learn,
   next_line_start, open_game, play, wait_to_hear,
 }
+import ./rhythms { line_3, line_8 }
 import ./speaker { Speaker }
 import ./wall { Line, lines }
 
@@ -43,7 +44,7 @@ test "a phone that is held sideways shows the whole of the last duet" {
   tab.tap(css("#key"))
   for stage in ["Play along", "Play along", "Play along", "One row turns round"] {
     expect_in_sight(tab, stage)
-    play(tab, "O-xx.xxO-x.x")
+    play(tab, line_8)
   }
 
   expect_in_sight(tab, "Both ways at once")
@@ -102,7 +103,7 @@ test "every screen that is large enough shows a piece's name with the longest re
   tab = open_game(passed: every_line, phone: (320, 550))
   tab.tap("Line 3, passed")
   tab.tap(css("#key"))
-  get_stuck(tab, "xx.xO-", last_try: "O-O-xx")
+  get_stuck(tab, line_3, last_try: "O-O-xx")
   wait_to_hear(next_line_start() - 900)
   expect detail(tab).starts_with("Let go of the second note, the quail chick’s, sooner. Play it")
   expect tab.is_visible("Last two birds")
@@ -137,7 +138,7 @@ test "a phone shows a piece's name with the rest of the game, clear of the birds
   tab = open_game(passed: every_line, phone: (844, 390))
   tab.tap("Line 8, passed")
   tab.tap(css("#key"))
-  get_stuck(tab, "O-xx.xxO-x.x", last_try: "x.x..xx.xxO-")
+  get_stuck(tab, line_8, last_try: "x.x..xx.xxO-")
   for (width, height) in [(844, 390), (667, 320), (390, 844)] {
     tab.resize(width, height)
     expect_in_sight(tab, "The birds turn back", width, height)
@@ -155,7 +156,7 @@ test "a small screen shows the birds and the piece's name once they have walked 
   expect tab.count(css(".register")) == 2
   tab.tap("Line 3, passed")
   tab.tap(css("#key"))
-  get_stuck(tab, "xx.xO-")
+  get_stuck(tab, line_3)
   wait_to_hear(next_line_start() - 900)
   expect_in_sight(tab, "The birds turn back", width, height)
   expect tab.is_visible("Last two birds") and tab.count(css(".bird")) == 4

@@ -4,6 +4,7 @@ import ./player {
   FakeNarrator, FakeSpeaker, begin, change_settings, every_line, heading, learn, next_line_start,
   play, play_presses, wait_to_hear,
 }
+import ./rhythms { line_3, line_5, line_6 }
 import ./speaker { Speaker }
 
 with test_tabs, Speaker = FakeSpeaker {}, Narrator = FakeNarrator {}
@@ -24,7 +25,7 @@ fn expect_legend(tab: BrowserTab, stage: Str, vulture: Str) {
 test "the legend puts the vulture's rest first from the turn until the birds turn back" {
   tab = begin("Line 6, passed", passed: every_line)
   expect_legend(tab, "Play along", tap_first)
-  learn(tab, "O-xxO-xxx.")
+  learn(tab, line_6)
   expect_legend(tab, "The birds turn round", rest_first)
   wait_to_hear(next_line_start())
   expect_legend(tab, "The birds turn round", rest_first)
@@ -81,7 +82,7 @@ test "the legend stays turned through a lesson's ending, until the next is opene
 
 test "the legend's pictures face right after one try that was played forward, and left after two" {
   tab = begin("Line 3, passed", passed: every_line)
-  learn(tab, "xx.xO-")
+  learn(tab, line_3)
   forward = [(0, 90), (450, 540), (1350, 1440), (1800, 2500)]
   play_presses(tab, 6, forward)
   expect_legend(tab, "Once more, backward", rest_first)
@@ -111,7 +112,7 @@ test "the legend never changes in a duet, or in the morning song" {
   always(
     () => tab.texts(css(".legend small"))[2] == tap_first and facing_right(tab) == 0,
     () => {
-      for _ in 0..passes { play(tab, "O-O-x.xx") }
+      for _ in 0..passes { play(tab, line_5) }
       wait(1m)
     },
   )

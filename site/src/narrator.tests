@@ -3,6 +3,7 @@ import ./player {
   FakeNarrator, FakeSpeaker, begin, being_said, cues, detail, learn, next_line_start, open_game,
   play, play_presses, wait_to_hear,
 }
+import ./rhythms { line_3, line_5 }
 import ./speaker { Speaker }
 
 with test_tabs, Speaker = FakeSpeaker {}, Narrator = FakeNarrator {}
@@ -34,8 +35,8 @@ test "a slip is named each time, and never over the line" {
 
 test "each turn is told aloud, with the way to play, and a try that is sat out gets a nudge" {
   (title, rhythm, on_turning) = each(
-    ("Line 3", "xx.xO-", "Backward."),
-    ("Duet on line 5", "O-O-x.xx", "One row turns. You play forward."),
+    ("Line 3", line_3, "Backward."),
+    ("Duet on line 5", line_5, "One row turns. You play forward."),
   )
   tab = begin(title, passed: ["line-5"])
   learn(tab, rhythm)
@@ -63,14 +64,14 @@ test "a spoken slip names the same note as the written one" {
   var presses = [(0, 700), (900, 990), (1800, 1890), (2250, 2340)]
   presses[note] = press
   tab = begin("Line 3")
-  learn(tab, "xx.xO-")
+  learn(tab, line_3)
   play_presses(tab, 6, presses)
   expect being_said() == spoken and detail(tab) == shown
 }
 
 test "a try that was played forward is a miss, and is told so even as the birds turn back" {
   tab = begin("Line 3")
-  learn(tab, "xx.xO-")
+  learn(tab, line_3)
   for i, (words, shown) in [
     ("That was forward.", "That was forward. Begin from the other end."),
     (
@@ -86,7 +87,7 @@ test "a try that was played forward is a miss, and is told so even as the birds 
 
 test "a duet's last slip is said before its row turns back, and not over the line" {
   tab = begin("Duet on line 5", passed: ["line-5"])
-  learn(tab, "O-O-x.xx")
+  learn(tab, line_5)
   for _ in 0..2 { play(tab, "O-O-xxxx") }
 
   expect being_said() == "Mind the rest. They turn back. Play along."
@@ -117,7 +118,7 @@ test "a pass with no more presses than notes is told which was early, and not th
 
 test "a backward try that comes in on the last stamp is early" {
   tab = begin("Line 3")
-  learn(tab, "xx.xO-")
+  learn(tab, line_3)
   play_presses(tab, 6, [(-450, 225), (450, 540), (1350, 1440), (1800, 1890)])
   expect detail(tab) == "You were early on the first note, the owl’s."
   expect being_said() == "First was early." and cues(sound => sound == :knock).size == 1
@@ -126,10 +127,10 @@ test "a backward try that comes in on the last stamp is early" {
 test "the vulture's turned rule is given after a first try, and not as the birds turn back" {
   rest_after_rasp = [(0, 675), (900, 990), (1350, 1440), (2250, 2340)]
   tab = begin("Line 3")
-  for _ in 0..2 { play(tab, "xx.xO-") }
+  for _ in 0..2 { play(tab, line_3) }
 
   for news in ["They turn back.", "Last two birds."] {
-    play(tab, "xx.xO-")
+    play(tab, line_3)
     play_presses(tab, 6, rest_after_rasp)
     expect detail(tab) == "The vulture’s rest now comes before its rasp."
     expect being_said() == "Rest, then rasp."

@@ -4,7 +4,7 @@ import ./narrator { Narrator }
 import ./options { Options }
 import ./player {
   FakeNarrator, FakeSpeaker, begin, being_said, change_settings, cues, detail, every_line, heading,
-  hold_each, learn, next_line_start, open_game, play, wait_to_hear,
+  hold_each, lamps_lit, learn, next_line_start, open_game, play, wait_to_hear,
 }
 import ./speaker { Speaker }
 
@@ -138,10 +138,10 @@ test "turning help in pieces back on starts the lesson afresh, and a mere pause 
   play(tab, "O-xx")
   tab.press("escape")
   tab.press("space")
-  expect tab.count(css(".flame")) == 1
+  expect lamps_lit(tab) == 1
   change_settings(tab, [:flip("Help in pieces")])
   tab.press("space")
-  expect heading(tab) == "Play along" and tab.count(css(".flame")) == 0
+  expect heading(tab) == "Play along" and lamps_lit(tab) == 0
 }
 
 test "with help in pieces off, the morning song carries on from the verse where it was paused" {

@@ -7,6 +7,7 @@ import ./player {
   heading, hold_each, lamps_lit, learn, name_shown, next_line_start, play, play_presses, sit_out,
   wait_to_hear,
 }
+import ./rhythms { line_3, line_5, line_8 }
 import ./speaker { Speaker }
 import ./wall { lines }
 
@@ -14,9 +15,6 @@ with test_tabs, Speaker = FakeSpeaker {}, Narrator = FakeNarrator {}
 
 const gentle = 540
 const brisk = 360
-
-const third_line = "xx.xO-"
-const eighth_line = "O-xx.xxO-x.x"
 
 // Picks a pace and carries on. Returns how many cues had been sent by then, for `times_since`.
 fn choose(tab: BrowserTab, pace: Str) -> Int {
@@ -40,7 +38,7 @@ fn verdicts() -> List<Sound> {
 
 test "a new pace keeps the lamps, and the interrupted pass begins again unjudged" {
   tab = begin("Line 3")
-  for _ in 0..2 { play(tab, third_line) }
+  for _ in 0..2 { play(tab, line_3) }
 
   hold_each(tab, next_line_start(), [(0, 90), (450, 540)])
   mark = choose(tab, "Gentle")
@@ -54,7 +52,7 @@ test "a new pace keeps the lamps, and the interrupted pass begins again unjudged
 
 test "a first backward try gets its whole warning at the new pace, and is judged at that" {
   tab = begin("Line 3")
-  learn(tab, third_line)
+  learn(tab, line_3)
   wait_to_hear(next_line_start() + 600)
   mark = choose(tab, "Gentle")
   start = next_line_start(gentle)
@@ -73,8 +71,8 @@ test "a first backward try gets its whole warning at the new pace, and is judged
 
 test "a second backward try is still the second at a new pace, and has only its count" {
   tab = begin("Line 3")
-  learn(tab, third_line)
-  sit_out(tab, third_line)
+  learn(tab, line_3)
+  sit_out(tab, line_3)
   wait_to_hear(next_line_start() + 600)
   mark = choose(tab, "Brisk")
   start = next_line_start(brisk)
@@ -89,7 +87,7 @@ test "a second backward try is still the second at a new pace, and has only its 
 
 test "a new pace keeps the piece, and the pieces go on from there" {
   tab = begin("Line 8")
-  get_stuck(tab, eighth_line)
+  get_stuck(tab, line_8)
   for rhythm in ["O-x.x", "x.xO-"] { play(tab, rhythm) }
 
   wait(2s)
@@ -109,21 +107,21 @@ test "a new pace keeps the piece, and the pieces go on from there" {
 
 test "two changes in one pass keep how often the birds have turned back" {
   tab = begin("Line 8")
-  learn(tab, eighth_line)
-  for _ in 0..2 { sit_out(tab, eighth_line) }
+  learn(tab, line_8)
+  for _ in 0..2 { sit_out(tab, line_8) }
 
   _ = choose(tab, "Brisk")
   wait_to_hear(next_line_start(brisk) + 600)
   _ = choose(tab, "Gentle")
-  play(tab, eighth_line, beat: gentle)
-  for _ in 0..2 { sit_out(tab, eighth_line, beat: gentle) }
+  play(tab, line_8, beat: gentle)
+  for _ in 0..2 { sit_out(tab, line_8, beat: gentle) }
 
   expect being_said() == "Last three birds. Play along."
 }
 
 test "a new pace and a change to help in pieces together start the lesson afresh" {
   tab = begin("Line 8")
-  get_stuck(tab, eighth_line)
+  get_stuck(tab, line_8)
   expect name_shown(tab) == "Last three birds"
   change_settings(tab, [:pace("Gentle"), :flip("Help in pieces")])
   mark = Speaker.play.calls.size
@@ -169,7 +167,7 @@ test "the morning song begins its line again at a new pace, and the others follo
 
 test "a duet's echo is still the player's own pass, at whatever pace the duet has come to" {
   tab = begin("Duet on line 5", passed: ["line-5"])
-  for _ in 0..2 { play(tab, "O-O-x.xx") }
+  for _ in 0..2 { play(tab, line_5) }
 
   play_presses(tab, 8, [(-33, 700), (901, 1602), (1853, 1944), (2700, 2791), (3252, 3343)])
   for (pace, beat, before_the_end) in [
@@ -184,7 +182,7 @@ test "a duet's echo is still the player's own pass, at whatever pace the duet ha
     expect heading(tab) == "One row turns round" and tab.count(css(".lower .ink.good")) == 5
   }
 
-  play(tab, "O-O-x.xx", beat: gentle)
+  play(tab, line_5, beat: gentle)
   expect heading(tab) == "Both ways at once"
   mark = choose(tab, "Brisk")
   start = times_since(mark, 0, _ => true)[0]
@@ -195,7 +193,7 @@ test "a duet's echo is still the player's own pass, at whatever pace the duet ha
 
 test "a pass that is recorded after a new pace comes back just as it was played" {
   tab = begin("Duet on line 5", passed: ["line-5"])
-  for _ in 0..2 { play(tab, "O-O-x.xx") }
+  for _ in 0..2 { play(tab, line_5) }
 
   mark = choose(tab, "Gentle")
   presses = [(-33, 800), (1081, 1902), (2223, 2314), (3240, 3331), (3902, 3993)]

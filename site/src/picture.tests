@@ -1,7 +1,7 @@
 import test_tabs { BrowserTab, css, wait }
 import ./narrator { Narrator }
 import ./player {
-  FakeNarrator, FakeSpeaker, begin, hold_each, learn, next_line_start, open_game, play,
+  FakeNarrator, FakeSpeaker, begin, hold_each, lamps_lit, learn, next_line_start, open_game, play,
   wait_to_hear,
 }
 import ./speaker { Speaker }
@@ -24,7 +24,7 @@ test "the wall counts in, and lights each bird as it is heard" {
 test "a clean pass lights a lamp, and each press leaves a mark" {
   tab = begin("Line 1")
   play(tab, "O-xx")
-  expect tab.count(css(".flame")) == 1 and tab.count(css(".ink.good")) == 3
+  expect lamps_lit(tab) == 1 and tab.count(css(".ink.good")) == 3
   play(tab, "x.xx")
   expect tab.name_of(css(".lamps")) == "1 of 3 lamps lit" and tab.count(css(".ink.good")) == 2
   expect tab.attribute(css(".ink:not(.good)"), "x2") == "20"

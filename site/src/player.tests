@@ -116,8 +116,7 @@ pub fn click_anyway(tab: BrowserTab, target: Str) {
   tab.pointer_up()
 }
 
-// Plays one pass, and waits for its verdict. In `rhythm`, "x" is a tap, "O-" is a hold of two
-// beats, and "." is a rest.
+// Plays one pass, and waits for its verdict. rhythms.tests says how a rhythm is spelled.
 pub fn play(tab: BrowserTab, rhythm: Str, late: Int = 0, beat: Int = 450) {
   start = next_line_start(beat) + late
   for i, sign in rhythm.bytes {

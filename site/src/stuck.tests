@@ -1,6 +1,6 @@
 // How the page teaches a line in pieces to someone who is stuck.
 import test_tabs { BrowserTab, css, wait }
-import ./birds { Bird, Glyph }
+import ./birds { Glyph }
 import ./cue { Cue, Sound }
 import ./narrator { Narrator }
 import ./pieces { piece_sizes }
@@ -8,17 +8,17 @@ import ./player {
   Change, FakeNarrator, FakeSpeaker, begin, being_said, change_settings, cues, detail, get_stuck,
   heading, lamps_lit, learn, name_shown, next_line_start, play, play_presses, sit_out, wait_to_hear,
 }
+import ./rhythms {
+  backward, bird_of, line_2, line_3, line_4, line_5, line_6, line_7, line_8, rhythm_of,
+}
 import ./speaker { Speaker }
 import ./wall { lines }
 
 with test_tabs, Speaker = FakeSpeaker {}, Narrator = FakeNarrator {}
 
-// The eighth line, and two of its pieces.
-const all_eight = "O-xx.xxO-x.x"
+// Two of the eighth line's pieces.
 const last_five = "xxO-x.x"
 const last_three = "O-x.x"
-
-fn backward(rhythm: Str) -> Text { rhythm.bytes.reversed().utf8_lossy().replace("-O", "O-") }
 
 // What has been cued since the latest footsteps began.
 fn since_the_walk(is_wanted: fn(Sound) -> Bool) -> List<Cue> {
@@ -33,7 +33,7 @@ fn birds_singing() -> Int {
 
 fn stuck_on_line_eight() -> BrowserTab {
   tab = begin("Line 8")
-  get_stuck(tab, all_eight, last_try: "x.x..xx.xxO-")
+  get_stuck(tab, line_8, last_try: "x.x..xx.xxO-")
   tab
 }
 
@@ -41,13 +41,13 @@ test "each line is built up through its pieces, and only the whole of it is sung
   set_time_limit(120s)
   (number, spelled) = each(
     (1, "O-xx"),
-    (2, "O-x xxO-x O-xxO-x"),
-    (3, "xO- xx.xO-"),
-    (4, "xO- xxxO- O-x.xxxO-"),
-    (5, "x.xx O-O-x.xx"),
-    (6, "xx. O-xxx. xxO-xxx. O-xxO-xxx."),
-    (7, "xO- xO-x.xO- x.xO-x.xO-"),
-    (8, "O-x.x xxO-x.x xx.xxO-x.x O-xx.xxO-x.x"),
+    (2, "O-x xxO-x {line_2}"),
+    (3, "xO- {line_3}"),
+    (4, "xO- xxxO- {line_4}"),
+    (5, "x.xx {line_5}"),
+    (6, "xx. O-xxx. xxO-xxx. {line_6}"),
+    (7, "xO- xO-x.xO- {line_7}"),
+    (8, "O-x.x xxO-x.x xx.xxO-x.x {line_8}"),
   )
   tab = begin("Line {number}")
   rhythms = spelled.words().list()
@@ -79,21 +79,14 @@ test "each line is built up through its pieces, and only the whole of it is sung
   expect heading(tab) == "You turned it" and tab.count(css("nav .passed")) == 1
 }
 
-table bird_of(call: Str) -> (Bird, Str) {
-  "hoo" => (:owl, "O-")
-  "pip" => (:chick, "x")
-  else  => (:vulture, "x.")
-}
-
 test "a line from the quarry is built up through its pieces too" {
   tab = begin("The quarry")
   calls = tab.texts(css(".word"))
-  rhythms = calls.map(call => "{bird_of(call).1}")
   sizes = piece_sizes(calls.map(call => Glyph { bird: bird_of(call).0, pitch: :do }))
-  get_stuck(tab, rhythms.join(""))
+  get_stuck(tab, rhythm_of(calls))
   for size in sizes {
     expect birds_singing() == size
-    rhythm = rhythms[calls.size - size..].join("")
+    rhythm = rhythm_of(calls[calls.size - size..])
     play(tab, rhythm)
     play(tab, backward(rhythm))
   }
@@ -183,8 +176,8 @@ test "a fresh start forgets the piece, the lamps and how often the birds turned 
   wait(1m)
   tab.press("space")
   expect birds_singing() == 8 and lamps_lit(tab) == 0
-  learn(tab, all_eight)
-  for _ in 0..2 { sit_out(tab, all_eight) }
+  learn(tab, line_8)
+  for _ in 0..2 { sit_out(tab, line_8) }
 
   expect heading(tab) == "The birds turn back" and birds_singing() == 8
 }
@@ -195,7 +188,7 @@ test "a try at a piece is remarked on as if the piece were the line" {
     ([(0, 700), (900, 990), (1350, 1440)].list(), "Too many."),
   )
   tab = begin("Line 3")
-  get_stuck(tab, "xx.xO-")
+  get_stuck(tab, line_3)
   play(tab, "xx.")
   expect being_said() == "Hold the second."
   play(tab, "xO-")
@@ -225,8 +218,8 @@ test "with ears only, the piece is named, but every bird is hidden until the who
   tab = begin("Line 3")
   change_settings(tab, [:flip("Ears only")])
   tab.press("space")
-  get_stuck(tab, "xx.xO-")
-  for rhythm in ["xO-", "O-x", "xx.xO-", "O-x.xx"] {
+  get_stuck(tab, line_3)
+  for rhythm in ["xO-", "O-x", line_3, "O-x.xx"] {
     expect not tab.is_visible(css(".bird")) and tab.is_visible(css(".piece"))
     play(tab, rhythm)
   }
@@ -236,7 +229,7 @@ test "with ears only, the piece is named, but every bird is hidden until the who
 
 test "a duet has no pieces, and nor has a line if that help is off" {
   (title, rhythm, birds, is_off) =
-    each(("Duet on line 5", "O-O-x.xx", 5, false), ("Line 8", "O-xx.xxO-x.x", 8, true))
+    each(("Duet on line 5", line_5, 5, false), ("Line 8", line_8, 8, true))
   settings: List<Change> = if is_off { [:flip("Help in pieces")] } else { [] }
   tab = begin(title, passed: ["line-5"], settings: settings)
   get_stuck(tab, rhythm)

@@ -1,12 +1,13 @@
 // Which passes get a bell or a knock, when that is heard, and what follows it.
-import test_tabs { css, wait }
+import test_tabs { wait }
 import ./cue { Sound }
 import ./judge { Pace }
 import ./narrator { Narrator }
 import ./player {
-  FakeNarrator, FakeSpeaker, begin, being_said, cues, detail, heading, hold_each, learn,
+  FakeNarrator, FakeSpeaker, begin, being_said, cues, detail, heading, hold_each, lamps_lit, learn,
   next_line_start, play,
 }
+import ./rhythms { line_3, line_5 }
 import ./speaker { Speaker }
 
 with test_tabs, Speaker = FakeSpeaker {}, Narrator = FakeNarrator {}
@@ -51,25 +52,20 @@ test "a pass that is only listened to leaves no beat for a verdict" {
 
 test "each verdict has just one beat to itself, at any pace and delay, and on a page that stalls" {
   set_time_limit(120s)
-  (title, passes, ending) = each(
-    ("Line 1", ["O-xx", "O-xx", "O-xx", "xx..", "xxx.", "O-x.", "O-xx", "xxO-"], "That’s it"),
+  (title, spelled, ending) = each(
+    ("Line 1", "O-xx O-xx O-xx xx.. xxx. O-x. O-xx xxO-", "That’s it"),
     (
       "Line 3",
-      [
-        "xx.xO-", "xx.xO-", "xx.xO-", "x.....", "x.....", "xx.xO-", "x.....", "x.....", "xO-",
-        "O-x", "xx.xO-", "O-x.xx",
-      ],
+      "{line_3} {line_3} {line_3} x..... x..... {line_3} x..... x..... xO- O-x {line_3} O-x.xx",
       "That’s it",
     ),
     (
       "Duet on line 5",
-      [
-        "O-O-x.xx", "O-O-x.xx", "O-O-x.xx", "O-......", "x.x.x.xx", "O-......", "O-O-x.xx",
-        "O-O-x.xx",
-      ],
+      "{line_5} {line_5} {line_5} O-...... x.x.x.xx O-...... {line_5} {line_5}",
       "Both ways at once",
     ),
   )
+  passes = spelled.words().list()
   pace = Pace.all[each(0..3)]
   (delay, frame_rate) = each((-100, 20), (0, 5), (500, 5), (0, 1))
   tab = begin(title, passed: ["line-5"], settings: [:pace(pace.title), :delay(delay)])
@@ -101,9 +97,9 @@ test "a pass gets a bell and a lamp only if its holds are longer than its taps" 
   wait(1s)
   verdicts = cues(sound => sound is :bell(_) | :knock).map(cue => cue.sound)
   if is_clean {
-    expect verdicts == [:bell(1)] and tab.count(css(".flame")) == 1
+    expect verdicts == [:bell(1)] and lamps_lit(tab) == 1
   } else {
-    expect verdicts == [:knock] and tab.count(css(".flame")) == 0
+    expect verdicts == [:knock] and lamps_lit(tab) == 0
     expect detail(tab) == "Hold the fourth note, the owl’s, for longer."
     expect being_said() == "Hold the fourth."
   }
@@ -115,7 +111,7 @@ test "a hold has to be longer than a tap backward, and in a duet" {
     ("Duet on line 5", [(0, 700), (900, 1400), (1800, 2400), (2700, 2790), (3150, 3240)], "second"),
   )
   tab = begin(title, passed: ["line-5"])
-  learn(tab, "O-O-x.xx")
+  learn(tab, line_5)
   hold_each(tab, next_line_start(), presses)
   wait(1s)
   expect detail(tab) == "Hold the {owl} note, the owl’s, for longer."
