@@ -3,6 +3,7 @@ import ./birds { Facing }
 import ./course { Kind }
 import ./judge { Pace, Span }
 import ./lessons { lessons }
+import ./passes { play_pass }
 import ./round { Round }
 import ./session { Pass, Session }
 import ./wall { lines }
@@ -46,15 +47,6 @@ fn with_slips(round: Round, slips: [Slip]) -> List<Span> {
   for i in 1..presses.size { presses[i - 1].to = min(presses[i - 1].to, presses[i].from) }
 
   presses
-}
-
-fn Session.play(edit self, slips: [Slip]) {
-  for press in with_slips(@round, slips) {
-    @press(@round.line_start() + press.from)
-    @release(@round.line_start() + press.to)
-  }
-
-  _ = @conclude(0)
 }
 
 fn is_on_time(press: Span, note: Span, beat: Int) -> Bool {
@@ -104,7 +96,8 @@ fn after_slips(kind: Kind, line: Index, pace: Pace, slips: [Slip]) -> List<Sessi
   var session = Session(kind, lines[line], pace, 0)
   var slipped = List<Session>()
   for is_exact in [false, true, true, true, false, false] {
-    session.play(if is_exact { [] } else { slips })
+    presses = with_slips(session.round, if is_exact { [] } else { slips })
+    _ = play_pass(edit session, presses)
     if session.verdict_sound() == :knock { slipped.push(session) }
   }
 

@@ -1,3 +1,5 @@
+import ./passes { spans }
+
 // At the steady pace a beat is 450 ms. These are an owl, a vulture with its rest, and a chick.
 const line = [
   Span { from: 0, to: 900 },
@@ -5,9 +7,7 @@ const line = [
   Span { from: 1800, to: 2250 },
 ]
 
-fn judged(presses: [(Int, Int)]) -> Verdict {
-  verdict_on(presses.map(((from, to)) => Span { from, to }), line, :steady)
-}
+fn judged(presses: [(Int, Int)]) -> Verdict { verdict_on(spans(presses), line, :steady) }
 
 test "a hold and two taps play the line, and no presses are only listening" {
   expect judged([(0, 700), (900, 980), (1800, 1850)]) == :clean
@@ -52,7 +52,7 @@ test "any other slip is named before an owl that a tap outlasted" {
 
 test "the first owl that was too short is named, and owls aren't compared with each other" {
   owls = [0, 900, 1800].map(from => Span { from, to: from + 900 })
-  holds = [(0, 800), (900, 1500), (1800, 2300)].map(((from, to)) => Span { from, to })
+  holds = spans([(0, 800), (900, 1500), (1800, 2300)])
   (chick, tap) = (Span { from: 2700, to: 3150 }, Span { from: 2700, to: 3350 })
   expect verdict_on(holds, owls, :steady) == :clean
   expect verdict_on(holds + [tap], owls + [chick], :steady) == :slipped(1, :cut_short)

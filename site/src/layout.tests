@@ -5,7 +5,7 @@ import ./lessons { lessons }
 import ./narrator { Narrator }
 import ./player {
   FakeNarrator, FakeSpeaker, detail, every_line, get_stuck, heading, lamps_lit, learn,
-  next_line_start, open_game, play, wait_to_hear,
+  next_line_start, open_game, play, sideways, upright, wait_to_hear,
 }
 import ./rhythms { line_3, line_8 }
 import ./speaker { Speaker }
@@ -23,7 +23,8 @@ fn is_within(box: BoundingBox, frame: BoundingBox) -> Bool {
 }
 
 // The game is wholly on the screen, with every lesson's button, and no part of it covers another.
-fn expect_in_sight(tab: BrowserTab, stage: Str, width: Int = 844, height: Int = 390) {
+fn expect_in_sight(tab: BrowserTab, stage: Str, size: (Int, Int)) {
+  (width, height) = size
   expect heading(tab) == stage
   on_the_wall = tab.bounding_boxes(css(".register, .poem li, .piece"))
   parts = on_the_wall + tab.bounding_boxes(css(".lamps, .prompt > *, #key, header button"))
@@ -38,34 +39,34 @@ fn expect_in_sight(tab: BrowserTab, stage: Str, width: Int = 844, height: Int = 
 
 test "a phone that is held sideways shows the whole of the last duet" {
   set_time_limit(120s)
-  tab = open_game(passed: every_line, phone: (844, 390))
+  tab = open_game(passed: every_line, phone: sideways)
   tab.tap("Duet on line 8")
-  expect_in_sight(tab, "Duet on line 8")
+  expect_in_sight(tab, "Duet on line 8", sideways)
   tab.tap(css("#key"))
   for stage in ["Play along", "Play along", "Play along", "One row turns round"] {
-    expect_in_sight(tab, stage)
+    expect_in_sight(tab, stage, sideways)
     play(tab, line_8)
   }
 
-  expect_in_sight(tab, "Both ways at once")
+  expect_in_sight(tab, "Both ways at once", sideways)
   wait(8s)
-  expect_in_sight(tab, "You met yourself coming back")
+  expect_in_sight(tab, "You met yourself coming back", sideways)
 }
 
 test "every lesson is in sight as it opens, plays and pauses, even after a scroll" {
   set_time_limit(120s)
-  (width, height) = each((844, 390), (667, 320), (932, 430), (568, 320), (320, 550))
-  tab = open_game(passed: every_line, phone: (width, height))
+  size = each(sideways, (667, 320), (932, 430), (568, 320), (320, 550))
+  tab = open_game(passed: every_line, phone: size)
   for i, lesson in lessons {
     tab.tap(css("nav button:nth-of-type({i + 1})"))
-    expect_in_sight(tab, lesson.title, width, height)
+    expect_in_sight(tab, lesson.title, size)
     tab.scroll_by(css(".prompt"), 0.0, 1000.0)
     tab.tap(css("#key"))
     playing = if lesson.kind == :song { "Day follows night." } else { "Play along" }
-    expect_in_sight(tab, playing, width, height)
+    expect_in_sight(tab, playing, size)
     tools = tab.bounding_boxes(css(".tools button"))
     tab.tap("Pause")
-    expect_in_sight(tab, "Paused", width, height)
+    expect_in_sight(tab, "Paused", size)
     expect tab.bounding_boxes(css(".tools button")) == tools
   }
 }
@@ -78,7 +79,7 @@ fn expect_in_sight_on_every_screen(tab: BrowserTab, stage: Str) {
   for width in widths {
     for height in heights.filter(height => height >= 550 or width >= 568) {
       tab.resize(width, height)
-      expect_in_sight(tab, stage, width, height)
+      expect_in_sight(tab, stage, (width, height))
 
       // Nothing can be scrolled out of sight, and nothing on the wall is squeezed away to make
       // room.
@@ -115,7 +116,7 @@ test "sideways, a line is in sight as it turns, turns back and ends, though it w
   tab = open_game(passed: every_line, phone: (390, 600))
   tab.tap("Line 1, passed")
   tab.tap(css("#key"))
-  tab.resize(844, 390)
+  tab.resize(sideways.0, sideways.1)
   learn(tab, "O-xx")
   for (stage, rhythm) in [
     ("The birds turn round", "xx.."),
@@ -123,25 +124,25 @@ test "sideways, a line is in sight as it turns, turns back and ends, though it w
     ("The birds turn back", "O-xx"),
     ("The birds turn round", "xxO-"),
   ] {
-    expect_in_sight(tab, stage)
+    expect_in_sight(tab, stage, sideways)
     play(tab, rhythm)
   }
 
   for stage in ["That’s it", "The hidden melody", "You turned it"] {
-    expect_in_sight(tab, stage)
+    expect_in_sight(tab, stage, sideways)
     wait(4s)
   }
 }
 
 test "a phone shows a piece's name with the rest of the game, clear of the birds" {
   set_time_limit(120s)
-  tab = open_game(passed: every_line, phone: (844, 390))
+  tab = open_game(passed: every_line, phone: sideways)
   tab.tap("Line 8, passed")
   tab.tap(css("#key"))
   get_stuck(tab, line_8, last_try: "x.x..xx.xxO-")
-  for (width, height) in [(844, 390), (667, 320), (390, 844)] {
+  for (width, height) in [sideways, (667, 320), upright] {
     tab.resize(width, height)
-    expect_in_sight(tab, "The birds turn back", width, height)
+    expect_in_sight(tab, "The birds turn back", (width, height))
     expect tab.is_visible("Last three birds")
     expect not tab.bounding_box(css(".piece")).overlaps(tab.bounding_box(css(".register")))
   }
@@ -149,26 +150,27 @@ test "a phone shows a piece's name with the rest of the game, clear of the birds
 
 test "a small screen shows the birds and the piece's name once they have walked back" {
   set_time_limit(120s)
-  (width, height) = each((375, 553), (320, 550), (960, 490))
-  tab = open_game(passed: every_line, phone: (width, height))
+  size = each((375, 553), (320, 550), (960, 490))
+  tab = open_game(passed: every_line, phone: size)
   tab.tap("Duet on line 5")
-  expect_in_sight(tab, "Duet on line 5", width, height)
+  expect_in_sight(tab, "Duet on line 5", size)
   expect tab.count(css(".register")) == 2
   tab.tap("Line 3, passed")
   tab.tap(css("#key"))
   get_stuck(tab, line_3)
   wait_to_hear(next_line_start() - 900)
-  expect_in_sight(tab, "The birds turn back", width, height)
+  expect_in_sight(tab, "The birds turn back", size)
   expect tab.is_visible("Last two birds") and tab.count(css(".bird")) == 4
 }
 
 test "a second tap on the spot where Pause was keeps the lesson and its lamp" {
   set_time_limit(120s)
-  tab = open_game(phone: (360, 640))
+  size = (360, 640)
+  tab = open_game(phone: size)
   for _ in 0..2 { tab.tap(css("#key")) }
 
   play(tab, "O-xx")
-  expect_in_sight(tab, "Play along", 360, 640)
+  expect_in_sight(tab, "Play along", size)
   pause = tab.bounding_box("Pause")
   tab.tap("Pause")
   wait(1s)
@@ -182,12 +184,12 @@ test "a second tap on the spot where Pause was keeps the lesson and its lamp" {
 
 test "every screen that is large enough shows the whole poem after the morning song" {
   set_time_limit(240s)
-  tab = open_game(passed: every_line, phone: (844, 390))
+  tab = open_game(passed: every_line, phone: sideways)
   tab.tap("The morning song")
   tab.tap(css("#key"))
   wait(1m)
   tab.scroll_by(css(".prompt"), 0.0, 1000.0)
-  expect_in_sight(tab, "The whole wall, from its other end")
+  expect_in_sight(tab, "The whole wall, from its other end", sideways)
   expect_in_sight_on_every_screen(tab, "The whole wall, from its other end")
 }
 
@@ -200,7 +202,7 @@ fn hear_song_until(tab: BrowserTab, line: Line) {
 
 test "a turned vulture's tail is clear of the chick beside it" {
   set_time_limit(120s)
-  tab = open_game(passed: every_line, phone: (844, 390))
+  tab = open_game(passed: every_line, phone: sideways)
   tab.tap("The morning song")
   for number in [6, 8] {
     hear_song_until(tab, lines[number - 1])
@@ -211,7 +213,7 @@ test "a turned vulture's tail is clear of the chick beside it" {
 test "a standing bird keeps within its own beats either way round, so it can have any neighbor" {
   set_time_limit(120s)
   is_turned = each(false, true)
-  tab = open_game(passed: every_line, phone: (844, 390))
+  tab = open_game(passed: every_line, phone: sideways)
   tab.tap("The morning song")
   for index, line in lines {
     if is_turned { hear_song_until(tab, line) } else { tab.tap("Line {index + 1}, passed") }
@@ -237,14 +239,14 @@ fn expect_legible_words(tab: BrowserTab) {
 }
 
 test "an upright phone has words that can be read under the longest line" {
-  tab = open_game(passed: every_line, phone: (390, 844))
+  tab = open_game(passed: every_line, phone: upright)
   tab.tap("Line 8, passed")
   expect_legible_words(tab)
 }
 
 test "an upright phone has words that can be read under any line, including the quarry's" {
   set_time_limit(120s)
-  tab = open_game(passed: every_line, phone: (390, 844))
+  tab = open_game(passed: every_line, phone: upright)
   for title in List.filled_by(8, i => "Line {i + 1}, passed") + List.filled(20, "The quarry") {
     tab.tap(title)
     expect_legible_words(tab)

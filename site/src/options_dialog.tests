@@ -4,7 +4,7 @@ import ./narrator { Narrator }
 import ./options { Options }
 import ./player {
   FakeNarrator, FakeSpeaker, begin, being_said, change_settings, cues, detail, every_line, heading,
-  hold_each, lamps_lit, learn, next_line_start, open_game, play, wait_to_hear,
+  hold_each, lamps_lit, learn, next_line_start, open_game, play, sideways, wait_to_hear,
 }
 import ./speaker { Speaker }
 
@@ -163,7 +163,7 @@ test "the guide asks for the key once the settings have closed, and not while th
 }
 
 fn open_settings_sideways() -> BrowserTab {
-  tab = open_game(passed: every_line, phone: (844, 390))
+  tab = open_game(passed: every_line, phone: sideways)
   tab.tap("Open settings")
   tab
 }

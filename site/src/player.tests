@@ -67,6 +67,10 @@ const frame_rate = 10
 // Having passed these unlocks every lesson.
 pub const every_line: List<Text> = List.filled_by(8, i => "line-{i + 1}")
 
+// A usual phone's width and height, whichever way it is held.
+pub const upright = (390, 844)
+pub const sideways = (844, 390)
+
 // Opens the game for someone who has passed these lessons. `phone` is a touch screen's size.
 pub fn open_game(passed: [Text] = [], phone: (Int, Int)? = none) -> BrowserTab {
   tab = open_blank_tab()

@@ -1,12 +1,13 @@
 import ./course { Phase, Standing }
 import ./judge { Span, verdict_on }
+import ./passes { spans }
 import ./round { Round }
 import ./wall { lines }
 
 // The third line is a chick, a vulture, a chick and an owl, and a beat is 450 ms.
 fn remark_after(phase: Phase, played: [(Int, Int)]) -> Remark? {
   round = Round { row: lines[2].row, pace: :steady, previous: phase, phase, start: 0 }
-  presses = played.map(((from, to)) => Span { from, to })
+  presses = spans(played)
   verdict = verdict_on(presses, round.targets(), :steady)
   remark_on(Pass { round, presses, verdict }, Standing { phase, lamps: 1 })
 }

@@ -1,5 +1,6 @@
 import ./course { Phase }
 import ./judge { Pace }
+import ./passes { spans }
 import ./round { Recording }
 import ./wall { lines }
 
@@ -40,7 +41,7 @@ test "a piece's birds sing, are marked and walk where they do in the whole line"
 
 test "a recording's marks keep their places and stay good at another pace" {
   // The owl outlasts the first chick by a millisecond, which the brisk pace would round away.
-  presses = [(0, 453), (900, 1352), (1360, 1440)].map(((from, to)) => Span { from, to })
+  presses = spans([(0, 453), (900, 1352), (1360, 1440)])
   recording = Recording { presses, pace: :steady }
   round = Round {
     row: lines[0].row,

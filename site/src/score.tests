@@ -1,5 +1,6 @@
 import ./course { Phase }
 import ./judge { Pace }
+import ./passes { spans }
 import ./round { Recording }
 import ./wall { lines }
 
@@ -51,7 +52,7 @@ test "a duet's echo crosses from right to left" {
 }
 
 test "an echo is stretched or squeezed to its round's pace, to the nearest millisecond" {
-  presses = [(-33, 700), (901, 993), (1352, 1444)].map(((from, to)) => Span { from, to })
+  presses = spans([(-33, 700), (901, 993), (1352, 1444)])
   (pace, before_the_end) = each(
     (Pace.steady, [(-33, 700), (901, 993), (1352, 1444)].list()),
     (Pace.gentle, [(-40, 840), (1081, 1192), (1622, 1733)].list()),

@@ -1,93 +1,79 @@
+import ./passes { play_pass, press_each, spans }
 import ./wall { lines }
 
 // The first line is an owl and two chicks, and a beat is 450 ms.
-const forward = [(0, 700), (900, 980), (1350, 1430)]
-const backward = [(0, 80), (450, 530), (900, 1600)]
-
-fn Session.play(edit self, presses: [(Int, Int)]) -> Verdict? {
-  for (from, to) in presses {
-    @press(@round.line_start() + from)
-    @release(@round.line_start() + to)
-  }
-
-  _ = @conclude(0)
-  @last_pass?.verdict
-}
+const forward = spans([(0, 700), (900, 980), (1350, 1430)])
+const backward = spans([(0, 80), (450, 530), (900, 1600)])
 
 fn turned_session() -> Session {
   var session = Session(:solo, lines[0], :steady, 500)
-  for _ in 0..3 { _ = session.play(forward) }
+  for _ in 0..3 { _ = play_pass(edit session, forward) }
 
   session
 }
 
 test "once the birds have turned, only the reversed line is clean" {
   var session = turned_session()
-  expect session.play(forward) == :slipped(0, :held_on)
+  expect play_pass(edit session, forward) == :slipped(0, :held_on)
   expect session.verdict_sound() == :knock
-  expect session.play(backward) == :clean
+  expect play_pass(edit session, backward) == :clean
   expect session.verdict_sound() == :bell(4) and session.round.phase == :answer
 }
 
 test "tapping with the count is harmless, but holding the key on from it isn't" {
   var session = Session(:solo, lines[0], :steady, 0)
-  expect session.play([(-900, -820), (-300, -250), (0, 700), (900, 980), (1350, 1430)]) == :clean
-  expect session.play([(-450, 700), (900, 980), (1350, 1430)]) == :extra(0)
-  expect session.play([(-450, -400)]) == :listened
+  expect play_pass(edit session, spans([(-900, -820), (-300, -250)]) + forward) == :clean
+  expect play_pass(edit session, spans([(-450, 700), (900, 980), (1350, 1430)])) == :extra(0)
+  expect play_pass(edit session, spans([(-450, -400)])) == :listened
   expect session.verdict_sound() is none
 }
 
 // The sixth line takes ten beats, and its last, from 4050 to 4500, is a rest.
-const sixth: List<(Int, Int)> = [
+const sixth = spans([
   (0, 700), (900, 980), (1350, 1430), (1800, 2500), (2700, 2780), (3150, 3230), (3600, 3680),
-]
+])
 
 test "a tap anywhere in a closing rest spoils the pass, and one in the breath after it doesn't" {
   var session = Session(:solo, lines[5], :steady, 0)
   for tap in [4050, 4274, 4275, 4400, 4499, 4500, 4724] {
-    expect session.play(sixth + [(tap, tap + 20)]) == :extra(7)
+    expect play_pass(edit session, sixth + spans([(tap, tap + 20)])) == :extra(7)
   }
 
-  expect session.play(sixth + [(4725, 4745)]) == :clean
+  expect play_pass(edit session, sixth + spans([(4725, 4745)])) == :clean
 }
 
 test "an opening rest can't be tapped in, or held through from the count" {
   var session = Session(:solo, lines[5], :steady, 0)
-  for _ in 0..3 { _ = session.play(sixth) }
+  for _ in 0..3 { _ = play_pass(edit session, sixth) }
 
-  turned: List<(Int, Int)> = [
+  turned = spans([
     (450, 530), (900, 980), (1350, 1430), (1800, 2500), (2700, 2780), (3150, 3230), (3600, 4300),
-  ]
+  ])
   (stray, verdict) = each(
     ((0, 20), Verdict.extra(0)),
     ((260, 280), Verdict.slipped(0, :early)),
     ((-450, 225), Verdict.extra(0)),
   )
-  expect session.play([stray] + turned) == verdict
-  expect session.play([(-450, 224)] + turned) == :clean
+  expect play_pass(edit session, spans([stray]) + turned) == verdict
+  expect play_pass(edit session, spans([(-450, 224)]) + turned) == :clean
 }
 
 test "a key that is held past a verdict spoils that pass, and the next if it lasts into its line" {
   var session = turned_session()
-  for (from, to) in backward[..2] {
-    session.press(session.round.line_start() + from)
-    session.release(session.round.line_start() + to)
-  }
-
+  press_each(edit session, backward[..2])
   session.press(session.round.line_start() + 900)
-  expect session.play([]) == :slipped(2, :held_on)
+  expect play_pass(edit session, []) == :slipped(2, :held_on)
   (let_go, verdict) = each((-2000, Verdict.clean), (224, Verdict.clean), (225, Verdict.extra(0)))
   session.release(session.round.line_start() + let_go)
-  expect session.play(backward) == verdict
+  expect play_pass(edit session, backward) == verdict
 }
 
 test "starting a round again forgets its presses, and repeats its walk" {
   var session = turned_session()
-  session.press(session.round.line_start())
-  session.release(session.round.line_start() + 80)
+  press_each(edit session, backward[..1])
   session.start_round_again(90_000, :steady)
   expect session.round.line_start() == 95_400
-  expect session.play(backward) == :clean
+  expect play_pass(edit session, backward) == :clean
 }
 
 test "the pipe takes the pitch of the nearest bird" {
@@ -98,26 +84,19 @@ test "the pipe takes the pitch of the nearest bird" {
 // A pass may first be broken off, after it has been played perfectly, for each of some new paces.
 data Step { new_paces: List<Pace>, is_clean: Bool }
 
-fn Session.play_exactly(edit self) {
-  for note in @round.targets() {
-    @press(@round.line_start() + note.from)
-    @release(@round.line_start() + note.to)
-  }
-}
-
 test "a lesson takes the same course however often the pace changes" (steps: List<Step>) {
   var steady = Session(each(Kind.solo, Kind.duet), lines[7], :steady, 0)
   var changing = copy steady
   for step in steps {
     for pace in step.new_paces {
-      changing.play_exactly()
+      press_each(edit changing, changing.round.targets())
       changing.start_round_again(changing.round.end(), pace)
       expect changing.round.pace == pace
     }
 
     if step.is_clean {
-      steady.play_exactly()
-      changing.play_exactly()
+      press_each(edit steady, steady.round.targets())
+      press_each(edit changing, changing.round.targets())
     }
 
     expect changing.conclude(0) == steady.conclude(0)
