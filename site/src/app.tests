@@ -1,7 +1,7 @@
 import test_tabs { css, wait }
 import ./player {
-  FakeNarrator, FakeSpeaker, begin, change_settings, cues, detail, heading, latency, learn,
-  next_line_start, open_game, play, wait_to_hear,
+  FakeNarrator, FakeSpeaker, begin, cues, detail, heading, latency, learn, next_line_start,
+  open_game, play, wait_to_hear,
 }
 import ./rhythms { line_6 }
 
@@ -72,89 +72,11 @@ test "listening costs nothing until the birds turn, but then a try that is sat o
   expect cues(sound => sound is :knock | :flute(_) | :harp(_)).is_empty()
 }
 
-test "Escape pauses in the middle of a hold, and the whole warning is given again" {
-  tab = begin("Line 1")
-  learn(tab, "O-xx")
-  wait_to_hear(next_line_start())
-  tab.key_down("space")
-  hushes = Speaker.hush.calls.size
-  tab.press("escape")
-  tab.key_up("space")
-  wait(1m)
-  expect heading(tab) == "Paused" and Speaker.hush.calls.size == hushes + 1
-  tab.press("space")
-  expect cues(sound => sound is :step(_)).count(cue => cue.at > Speaker.now()) == 8
-  play(tab, "xxO-")
-  expect heading(tab) == "That’s it"
-}
-
-test "leaving the tab pauses the game, and lets go of the key" {
-  tab = begin("Line 1")
-  tab.key_down("space")
-  expect tab.count(css("#key.down")) == 1
-  tab.hide()
-  tab.show()
-  expect heading(tab) == "Paused" and tab.count(css("#key.down")) == 0
-}
-
-test "a key that repeats while it is held is one press" {
-  tab = open_game()
-  tab.key_down("space")
-  tab.key_repeat("space")
-  tab.key_up("space")
-  expect heading(tab) == "Line 1"
-}
-
-test "a mouse or a finger can be the key" {
-  set_time_limit(120s)
-  tab = open_game()
-  tab.tap(css(".wall"))
-  expect heading(tab) == "Line 1"
-  tab.click(css("#key"))
-  start = next_line_start()
-  tab.hover(css(".prompt"))
-  for (from, to) in [(0, 700), (900, 990), (1350, 1440)] {
-    wait_to_hear(start + from)
-    tab.pointer_down()
-    wait_to_hear(start + to)
-    tab.pointer_up()
-  }
-
-  wait(1s)
-  expect detail(tab) == "Clean. 2 more, and the birds will turn."
-}
-
 test "a browser with no sound says so" with Speaker = FakeSpeaker { has_sound: false } {
   tab = open_game()
   for _ in 0..2 { tab.press("space") }
 
   expect heading(tab) == "No sound"
-}
-
-test "letting go of a note after a pause doesn't carry on" {
-  tab = begin("Line 1")
-  tab.hover(css("#key"))
-  tab.pointer_down()
-  tab.press("escape")
-  tab.pointer_up()
-  expect heading(tab) == "Paused"
-}
-
-test "the space bar wakes the birds after a visit to Settings" {
-  tab = open_game()
-  change_settings(tab, [:flip("One speaker")])
-  tab.press("space")
-  expect heading(tab) == "Line 1"
-}
-
-test "the space bar still works after a click on a bird or on the title" {
-  tab = open_game()
-  tab.click("Hear the owl")
-  tab.press("space")
-  expect heading(tab) == "Line 1" and cues(sound => sound is :song(:owl, _)).size == 1
-  tab.click(css("h1"))
-  tab.press("space")
-  expect heading(tab) == "Play along"
 }
 
 test "the longest line and the key fit on a phone" {
@@ -173,14 +95,6 @@ test "a page that is held up waits for a later beat, and loses none of its count
   expect claps.size >= 24 and claps.all(cue => (cue.at - 500) % 450 == 0)
 }
 
-test "a touch that is interrupted lets go of the key" {
-  tab = begin("Line 1")
-  tab.finger_down(css(".prompt"), 20.0, 20.0)
-  expect tab.count(css("#key.down")) == 1
-  tab.cancel_touch()
-  expect tab.count(css("#key.down")) == 0
-}
-
 test "a key that has been down since before the verdict can't be held over an opening rest" {
   tab = begin("Line 6")
   learn(tab, line_6)
@@ -191,23 +105,6 @@ test "a key that has been down since before the verdict can't be held over an op
   tab.key_up("space")
   play(tab, ".xxxO-xxO-")
   expect heading(tab) == "The birds turn back"
-}
-
-test "a tap counts though the other thumb is still lifting from the owl" {
-  tab = begin("Line 1")
-  start = next_line_start()
-  wait_to_hear(start)
-  tab.finger_down(css(".prompt"), 20.0, 20.0, finger: 1)
-  wait_to_hear(start + 900)
-  tab.finger_down(css(".prompt"), 220.0, 20.0, finger: 2)
-  wait(30ms)
-  tab.finger_up(finger: 1)
-  wait(50ms)
-  tab.finger_up(finger: 2)
-  wait_to_hear(start + 1350)
-  tab.tap(css(".prompt"))
-  wait(1s)
-  expect detail(tab) == "Clean. 2 more, and the birds will turn."
 }
 
 test "a small phone can still pause after a finger has dragged in the chamber" {

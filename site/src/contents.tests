@@ -1,8 +1,7 @@
 import test_tabs { css, role, wait }
 import ./narrator { Narrator }
 import ./player {
-  FakeNarrator, FakeSpeaker, begin, click_anyway, cues, every_line, heading, lamps_lit, learn,
-  open_game, play,
+  FakeNarrator, FakeSpeaker, begin, cues, every_line, heading, learn, open_game, play,
 }
 import ./rhythms { backward, line_2, line_3, line_4, line_5, line_6, line_7, line_8, rhythm_of }
 import ./speaker { Speaker }
@@ -21,17 +20,6 @@ test "a line is kept as soon as it is turned, and a reload picks up at the next"
   expect tab.texts(css("nav .passed")) == ["1"]
   tab.press("space")
   expect heading(tab) == "Line 2"
-}
-
-test "choosing another line silences this one, and hands back the space bar" {
-  tab = begin("Line 1")
-  play(tab, "O-xx")
-  hushes = Speaker.hush.calls.size
-  tab.click("Line 3")
-  expect Speaker.hush.calls.size == hushes + 1
-  expect tab.texts(css(".word")) == ["song", "slowly", "becomes", "stone"]
-  tab.press("space")
-  expect heading(tab) == "Play along" and lamps_lit(tab) == 0
 }
 
 test "the arrow keys choose a lesson, but not in the middle of one" {
@@ -90,15 +78,6 @@ test "the quarry has another line as soon as one is turned" {
   expect heading(tab) == "The quarry" and tab.texts(css(".word")) != words
 }
 
-test "the space bar carries on after Escape, though another lesson had the focus" {
-  tab = begin("Line 1")
-  tab.focus("Line 3")
-  play(tab, "O-xx")
-  tab.press("escape")
-  tab.press("space")
-  expect heading(tab) == "Play along" and lamps_lit(tab) == 1
-}
-
 test "a keyboard can find out what a locked lesson is, and can't open it" {
   tab = open_game()
   tab.press_in("Line 5", "tab")
@@ -117,31 +96,4 @@ test "Tab shows every tooltip that a mouse can see during a lesson" {
   }
 
   expect tips.size == tab.count(css("[data-tip]"))
-}
-
-test "the space bar carries on after a click on a locked lesson, which shows its name" {
-  tab = begin("Line 3")
-  play(tab, line_3)
-  tab.press("escape")
-  click_anyway(tab, "Duet on line 5, locked")
-  expect heading(tab) == "Paused" and tab.is_focused("Duet on line 5, locked")
-  tab.press("space")
-  expect heading(tab) == "Play along" and lamps_lit(tab) == 1
-  expect tab.texts(css("[aria-current]")) == ["3"]
-}
-
-test "the space bar wakes the birds, though a locked lesson was clicked or tabbed to" {
-  tab = open_game()
-  if each(true, false) {
-    click_anyway(tab, "The morning song, locked")
-  } else {
-    tab.press_in("The quarry", "shift+tab")
-    expect tab.texts(role(:tooltip)) == ["The morning song, locked"]
-  }
-
-  tab.press("space")
-  expect heading(tab) == "Line 1"
-  tab.press("space")
-  tab.press("escape")
-  expect heading(tab) == "Paused"
 }

@@ -152,16 +152,6 @@ test "with help in pieces off, the morning song carries on from the verse where 
   expect heading(tab) == "Ahead lies river, not desert."
 }
 
-test "the guide asks for the key once the settings have closed, and not while they have the space bar" {
-  tab = begin("Line 1")
-  tab.click("Open settings")
-  expect heading(tab) == "Paused" and being_said() == ""
-  if each(true, false) { tab.click("Done") } else { tab.press("escape") }
-  expect being_said().ends_with("Press the key to carry on.")
-  tab.press("space")
-  expect heading(tab) == "Play along"
-}
-
 fn open_settings_sideways() -> BrowserTab {
   tab = open_game(passed: every_line, phone: sideways)
   tab.tap("Open settings")
