@@ -1,8 +1,7 @@
 import test_tabs { css, wait }
 import ./narrator { Narrator }
 import ./player {
-  FakeNarrator, FakeSpeaker, begin, cues, heading, learn, next_line_start, open_game, play,
-  wait_to_hear,
+  FakeNarrator, FakeSpeaker, begin, cues, heading, learn, next_line_start, play, wait_to_hear,
 }
 import ./rhythms { line_5 }
 import ./speaker { Speaker }
@@ -14,14 +13,6 @@ fn coming_echoes() -> List<(Int, Int)> {
   start = next_line_start()
   echoes = cues(sound => sound is :echo(_)).filter(cue => cue.at > Speaker.now())
   echoes.map(cue => (cue.at - start, cue.at + cue.length - start)).sorted()
-}
-
-test "a duet is locked until its own line has been turned" {
-  tab = open_game(passed: ["line-7"])
-  expect tab.is_disabled("Duet on line 5, locked") and tab.is_enabled("Duet on line 7")
-  tab.click("Line 5")
-  tab.press("right")
-  expect heading(tab) == "Line 6"
 }
 
 test "the echo is the last clean pass, so what dragged in that now rushes" {

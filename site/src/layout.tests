@@ -252,3 +252,42 @@ test "an upright phone has words that can be read under any line, including the 
     expect_legible_words(tab)
   }
 }
+
+test "the longest line and the key fit on a phone" {
+  tab = open_game()
+  tab.resize(390, 800)
+  tab.click("Line 8")
+  key = tab.bounding_box(css("#key"))
+  expect not tab.overflows_horizontally(css("html")) and key.y + key.height <= 800.0
+}
+
+test "a small phone can still pause after a finger has dragged in the chamber" {
+  tab = open_game()
+  tab.resize(375, 550)
+  tab.tap("Line 1")
+  tab.tap(css("#key"))
+
+  // A finger in the chamber is playing a note, so it can't scroll.
+  tab.finger_down(css(".prompt"), 20.0, 20.0)
+  tab.finger_move(css(".prompt"), 20.0, 200.0)
+  tab.finger_up()
+  expect tab.bounding_box("Pause").y >= 0.0
+}
+
+// The lowest of these are too small for the whole game, so they scroll under the header.
+test "on any screen, the pause and the settings stay in sight during a lesson, clear of the key" {
+  set_time_limit(120s)
+  (width, height) =
+    each((320, 400), (320, 480), (375, 550), (390, 800), (800, 340), (1280, 400), (1280, 800))
+  tab = open_game()
+  tab.resize(width, height)
+  tab.tap("Line 8")
+  tab.tap(css("#key"))
+  for tool in tab.bounding_boxes(css(".tools button")) {
+    expect 0.0 <= tool.y <= F64(height) - tool.height and 0.0 <= tool.x <= F64(width) - tool.width
+    expect not tool.overlaps(tab.bounding_box(css("#key")))
+  }
+
+  tab.tap("Pause")
+  expect heading(tab) == "Paused"
+}

@@ -3,9 +3,9 @@ import test_tabs { BrowserTab, css, wait }
 import ./cue { Sound }
 import ./narrator { Narrator }
 import ./player {
-  FakeNarrator, FakeSpeaker, begin, being_said, change_settings, cues, every_line, get_stuck,
-  heading, hold_each, lamps_lit, learn, name_shown, next_line_start, play, play_presses, sit_out,
-  wait_to_hear,
+  FakeNarrator, FakeSpeaker, begin, being_said, change_settings, cues, detail, every_line,
+  get_stuck, heading, hold_each, lamps_lit, learn, name_shown, next_line_start, play, play_presses,
+  sit_out, wait_to_hear,
 }
 import ./rhythms { line_3, line_5, line_8 }
 import ./speaker { Speaker }
@@ -218,4 +218,17 @@ test "a whole pass that is interrupted before its verdict neither wins nor loses
   sit_out(tab, "O-xx", beat: beat)
   expect heading(tab) == "Once more, backward" and verdicts().size == 3
   expect tab.stored(:local, "progress") is none
+}
+
+test "the settings pause the game, and a new pace keeps the lamp" {
+  tab = begin("Line 1")
+  play(tab, "O-xx")
+  tab.click("Open settings")
+  expect tab.is_visible("Changing the pace keeps your place.")
+  tab.type("Pace", "Gentle")
+  tab.press("escape")
+  expect heading(tab) == "Paused"
+  tab.press("space")
+  play(tab, "O-xx", beat: 540)
+  expect detail(tab) == "Clean. 1 more, and the birds will turn."
 }

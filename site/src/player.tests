@@ -113,6 +113,28 @@ pub fn change_settings(tab: BrowserTab, changes: [Change]) {
   tab.click("Done")
 }
 
+pub fn open_settings_sideways() -> BrowserTab {
+  tab = open_game(passed: every_line, phone: sideways)
+  tab.tap("Open settings")
+  tab
+}
+
+// Scrolls the target into the middle of the screen, or as near to it as the settings go.
+pub fn bring_into_sight(tab: BrowserTab, target: Str) {
+  tab.scroll_by(css("dialog"), 0.0, tab.bounding_box(target).y - 195.0)
+}
+
+// Swipes from a point that is `across` of the way along the target, and returns how far it
+// scrolled.
+pub fn swipe(tab: BrowserTab, target: Str, across: F64, right: F64, down: F64) -> F64 {
+  box = tab.bounding_box(target)
+  (x, y) = (across * box.width, box.height / 2.0)
+  tab.finger_down(target, x, y)
+  tab.finger_move(target, x + right, y + down)
+  tab.finger_up()
+  box.y - tab.bounding_box(target).y
+}
+
 // `click` refuses a control that is disabled, and a mouse doesn't.
 pub fn click_anyway(tab: BrowserTab, target: Str) {
   tab.hover(target)

@@ -1,6 +1,10 @@
+// "Measure the delay", as it is used on the page.
 import test_tabs { BrowserTab, css, wait }
 import ./narrator { Narrator }
-import ./player { FakeNarrator, FakeSpeaker, cues, open_game, wait_to_hear }
+import ./player {
+  FakeNarrator, FakeSpeaker, bring_into_sight, cues, open_game, open_settings_sideways, swipe,
+  wait_to_hear,
+}
 
 with test_tabs, Speaker = FakeSpeaker {}, Narrator = FakeNarrator {}
 
@@ -43,4 +47,19 @@ test "the keyboard begins measuring, once" {
   for _ in 0..2 { tab.press_in(css("#tuner"), key) }
 
   expect tab.is_visible("Listening…") and cues(_ => true).size == 10
+}
+
+test "a swipe isn't a tap with the tuner's claps, and a touch is" {
+  set_time_limit(120s)
+  is_swipe = each(true, false)
+  tab = open_settings_sideways()
+  tab.tap("Measure the delay")
+  for clap in cues(_ => true) {
+    bring_into_sight(tab, css("#tuner"))
+    wait_to_hear(clap.at + 180)
+    if is_swipe { _ = swipe(tab, css("#tuner"), 0.5, 0.0, 60.0) } else { tab.tap(css("#tuner")) }
+  }
+
+  wait(3s)
+  expect tab.value("Sound delay") == if is_swipe { "0" } else { "180" }
 }

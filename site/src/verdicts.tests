@@ -5,9 +5,9 @@ import ./judge { Pace }
 import ./narrator { Narrator }
 import ./player {
   FakeNarrator, FakeSpeaker, begin, being_said, cues, detail, heading, hold_each, lamps_lit, learn,
-  next_line_start, play,
+  next_line_start, play, wait_to_hear,
 }
-import ./rhythms { line_3, line_5 }
+import ./rhythms { line_3, line_5, line_6 }
 import ./speaker { Speaker }
 
 with test_tabs, Speaker = FakeSpeaker {}, Narrator = FakeNarrator {}
@@ -115,4 +115,28 @@ test "a hold has to be longer than a tap backward, and in a duet" {
   hold_each(tab, next_line_start(), presses)
   wait(1s)
   expect detail(tab) == "Hold the {owl} note, the owl’s, for longer."
+}
+
+test "a pass is judged half a beat after its end has been heard, whatever the sound delay" {
+  delay = each(-100, 0, 500)
+  tab = begin("Line 1", settings: [:delay(delay)])
+  tab.set_frame_rate(50)
+  start = next_line_start() + delay
+  hold_each(tab, start, [(0, 700), (900, 980), (1350, 1430)])
+  wait_to_hear(start + 2020)
+  expect cues(sound => sound is :bell(_) | :knock).is_empty()
+  wait_to_hear(start + 2060)
+  expect cues(sound => sound is :bell(_) | :knock).map(cue => cue.sound) == [:bell(1)]
+}
+
+test "a key that has been down since before the verdict can't be held over an opening rest" {
+  tab = begin("Line 6")
+  learn(tab, line_6)
+  wait_to_hear(next_line_start() + 4500)
+  tab.key_down("space")
+  wait(1s)
+  wait_to_hear(next_line_start() + 400)
+  tab.key_up("space")
+  play(tab, ".xxxO-xxO-")
+  expect heading(tab) == "The birds turn back"
 }
