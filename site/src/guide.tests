@@ -1,4 +1,5 @@
 // Plays generated passes, and holds the guide's words against the presses and what comes next.
+// These are kept out of remarks.tests, since a file of page tests gets far fewer generated runs.
 import ./birds { Facing }
 import ./course { Kind }
 import ./judge { Pace, Span }

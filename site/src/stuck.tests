@@ -182,20 +182,6 @@ test "a fresh start forgets the piece, the lamps and how often the birds turned 
   expect heading(tab) == "The birds turn back" and birds_singing() == 8
 }
 
-test "a try at a piece is remarked on as if the piece were the line" {
-  (presses, words) = each(
-    ([(0, 90), (450, 1200)].list(), "That was forward."),
-    ([(0, 700), (900, 990), (1350, 1440)].list(), "Too many."),
-  )
-  tab = begin("Line 3")
-  get_stuck(tab, line_3)
-  play(tab, "xx.")
-  expect being_said() == "Hold the second."
-  play(tab, "xO-")
-  play_presses(tab, 3, presses)
-  expect being_said() == words and heading(tab) == "Once more, backward"
-}
-
 test "a piece's birds are lit and marked in their usual places, and the arrow is at its start" {
   tab = stuck_on_line_eight()
   expect tab.texts(css(".word.dimmed")) == ["silent", "never", "singing", "away", "not"]

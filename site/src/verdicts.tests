@@ -4,8 +4,8 @@ import ./cue { Sound }
 import ./judge { Pace }
 import ./narrator { Narrator }
 import ./player {
-  FakeNarrator, FakeSpeaker, begin, being_said, cues, detail, heading, hold_each, lamps_lit, learn,
-  next_line_start, play, wait_to_hear,
+  FakeNarrator, FakeSpeaker, begin, cues, heading, hold_each, lamps_lit, learn, next_line_start,
+  play, wait_to_hear,
 }
 import ./rhythms { line_3, line_5, line_6 }
 import ./speaker { Speaker }
@@ -100,21 +100,7 @@ test "a pass gets a bell and a lamp only if its holds are longer than its taps" 
     expect verdicts == [:bell(1)] and lamps_lit(tab) == 1
   } else {
     expect verdicts == [:knock] and lamps_lit(tab) == 0
-    expect detail(tab) == "Hold the fourth note, the owl’s, for longer."
-    expect being_said() == "Hold the fourth."
   }
-}
-
-test "a hold has to be longer than a tap backward, and in a duet" {
-  (title, presses, owl) = each(
-    ("Line 5, passed", [(0, 90), (450, 1050), (1350, 1440), (1800, 2500), (2700, 3200)], "fifth"),
-    ("Duet on line 5", [(0, 700), (900, 1400), (1800, 2400), (2700, 2790), (3150, 3240)], "second"),
-  )
-  tab = begin(title, passed: ["line-5"])
-  learn(tab, line_5)
-  hold_each(tab, next_line_start(), presses)
-  wait(1s)
-  expect detail(tab) == "Hold the {owl} note, the owl’s, for longer."
 }
 
 test "a pass is judged half a beat after its end has been heard, whatever the sound delay" {
