@@ -1,7 +1,10 @@
 // Choosing a lesson, and which are locked or passed.
 import test_tabs { css, role }
 import ./narrator { Narrator }
-import ./player { FakeNarrator, FakeSpeaker, begin, every_line, heading, learn, open_game, play }
+import ./player {
+  FakeNarrator, FakeSpeaker, begin, detail, every_line, heading, learn, open_game, play,
+  play_presses,
+}
 import ./speaker { Speaker }
 
 with test_tabs, Speaker = FakeSpeaker {}, Narrator = FakeNarrator {}
@@ -61,4 +64,37 @@ test "a duet is locked until its own line has been turned" {
   tab.click("Line 5")
   tab.press("right")
   expect heading(tab) == "Line 6"
+}
+
+test "the arrow keys go round the ends and past what is locked, but not with Ctrl" {
+  tab = open_game()
+  for (key, title) in [
+    ("left", "The quarry"), ("left", "Line 8"), ("ctrl+right", "Line 8"), ("right", "The quarry"),
+    ("right", "Line 1"),
+  ] {
+    tab.press(key)
+    expect heading(tab) == title
+  }
+}
+
+test "the first press opens the first lesson that isn't passed, or else the quarry" {
+  (passed, title) = each(
+    (every_line[..5].list(), "Duet on line 5"),
+    (every_line + ["duet-5", "duet-7", "duet-8", "song", "quarry"], "The quarry"),
+  )
+  tab = open_game(passed: passed)
+  tab.press("space")
+  expect heading(tab) == title
+}
+
+test "saved progress and settings that are junk leave the game as on a first visit" {
+  tab = open_game()
+  for key in ["progress", "options"] { tab.store(:local, key, "junk") }
+
+  tab.reload()
+  tab.press("space")
+  expect heading(tab) == "Line 1" and tab.count(css("nav .passed")) == 0
+  tab.press("space")
+  play_presses(tab, 4, [(0, 675), (900, 990), (1350, 1440)])
+  expect detail(tab) == "Clean. 2 more, and the birds will turn."
 }

@@ -3,7 +3,8 @@ import test_tabs { BrowserTab, css, wait }
 import ./judge { Pace }
 import ./narrator { Narrator }
 import ./player {
-  FakeNarrator, FakeSpeaker, begin, detail, heading, next_line_start, open_game, wait_to_hear,
+  FakeNarrator, FakeSpeaker, begin, detail, heading, hold_each, next_line_start, open_game,
+  wait_to_hear,
 }
 import ./speaker { Speaker }
 
@@ -35,6 +36,16 @@ test "a mouse or a finger can be the key" {
 
   wait(1s)
   expect detail(tab) == "Clean. 2 more, and the birds will turn."
+}
+
+test "the right mouse button isn't the key" {
+  tab = begin("Line 1")
+  start = next_line_start()
+  hold_each(tab, start, [(0, 700), (900, 990), (1350, 1440)])
+  wait_to_hear(start + 1600)
+  tab.right_click(css(".wall"))
+  wait_to_hear(start + 2250)
+  expect Speaker.start_pipe.calls.size == 3 and detail(tab) == clean
 }
 
 test "a touch that is interrupted lets go of the key" {

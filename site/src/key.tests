@@ -18,6 +18,32 @@ test "a key that repeats while it is held is one press" {
   expect heading(tab) == "Line 1"
 }
 
+test "between lessons, what a keystroke does depends on where the focus is" {
+  locked = role(:button, "The morning song, locked")
+  (focus, keystroke, is_press) = each(
+    (css("#key"), "enter", true),
+    (css("#key"), "ctrl+space", true),
+    (locked, "ctrl+space", true),
+    (locked, "enter", false),
+    ("Hear the owl", "space", false),
+  )
+  tab = begin("Line 1")
+  tab.click("Pause")
+  tab.press_in(focus, keystroke)
+  expect heading(tab) == if is_press { "Play along" } else { "Paused" }
+  expect tab.is_focused(if is_press { css("#key") } else { focus })
+}
+
+test "during a lesson, the plain space bar is the key though another button has the focus" {
+  tab = begin("Line 1")
+  tab.press_in("Line 3", "space")
+  expect Speaker.start_pipe.calls.size == 1 and tab.is_focused("Line 3")
+  expect heading(tab) == "Play along" and tab.count(css("#key.down")) == 0
+  tab.key_down("ctrl")
+  tab.key_down("space")
+  expect Speaker.start_pipe.calls.size == 1
+}
+
 test "whenever the guide asks for the key, the space bar does as it says, wherever the focus was" {
   tab = begin("The morning song", passed: every_line)
   way = each("escape", "leave", "finish", "arrow")

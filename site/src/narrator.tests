@@ -1,7 +1,7 @@
 // When the guide speaks, and what it says at each stage. Its remarks are in remarks.tests.
 import test_tabs { role, wait }
 import ./player {
-  FakeNarrator, FakeSpeaker, begin, being_said, learn, next_line_start, open_game, play,
+  FakeNarrator, FakeSpeaker, begin, being_said, every_line, learn, next_line_start, open_game, play,
   wait_to_hear,
 }
 import ./rhythms { line_3, line_5 }
@@ -52,4 +52,22 @@ test "a pause is told aloud, with the way to carry on" {
   begin("Line 1").press("escape")
   expect being_said().starts_with("Paused.")
   expect being_said().ends_with("Press the key to carry on.")
+}
+
+test "the morning song ends with the whole wall read out turned" {
+  _ = begin("The morning song", passed: every_line)
+  wait(1m)
+  expect being_said()
+    == [
+      "The wall now says:",
+      "Day follows night.",
+      "Ahead lies river, not desert.",
+      "Stone becomes, slowly, song.",
+      "Remember, never forget; wake, never sleep.",
+      "Sing we together, not alone.",
+      "Flood after drought, as joy after sorrow.",
+      "Love outlives grief; spring outsings winter.",
+      "Fly we home, not away, singing, never silent.",
+      "Press the key to go on.",
+    ].join(" ")
 }

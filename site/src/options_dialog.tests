@@ -4,9 +4,10 @@ import test_tabs { BrowserTab, css, open_blank_tab, wait }
 import ./narrator { Narrator }
 import ./options { Options }
 import ./player {
-  FakeNarrator, FakeSpeaker, begin, being_said, bring_into_sight, change_settings, cues, detail,
-  every_line, heading, lamps_lit, learn, open_game, open_settings_sideways, play, swipe,
+  Change, FakeNarrator, FakeSpeaker, begin, being_said, bring_into_sight, change_settings, cues,
+  detail, every_line, heading, lamps_lit, learn, open_game, open_settings_sideways, play, swipe,
 }
+import ./rhythms { line_3, line_5 }
 import ./speaker { Speaker }
 
 with test_tabs, Speaker = FakeSpeaker {}, Narrator = FakeNarrator {}
@@ -25,10 +26,40 @@ test "with ears only, the birds are hidden until the line is turned" {
   expect tab.is_visible(css(".wall svg"))
 }
 
+test "with ears only, a duet's birds are hidden until it is passed, and so are the next line's" {
+  tab = begin("Duet on line 5", passed: ["line-5"], settings: [:flip("Ears only")])
+  learn(tab, line_5)
+  expect heading(tab) == "One row turns round" and not tab.is_visible(css(".bird"))
+  play(tab, line_5)
+  expect heading(tab) == "Both ways at once" and tab.is_visible(css(".bird"))
+  wait(5s)
+  expect detail(tab)
+    == "You played, “Alone, not together, we sing.” Your echo answered, “Sing we together, not alone.”"
+  tab.press("space")
+  expect heading(tab) == "Line 6" and not tab.is_visible(css(".bird"))
+}
+
 test "the spoken guide can be turned off" {
   tab = begin("Line 1", settings: [:flip("Spoken guide")])
   tab.click("Pause")
   expect heading(tab) == "Paused" and being_said() == ""
+}
+
+test "a switch keeps the lamp, unless it leaves help in pieces changed" {
+  switches = each(
+    ["One speaker"].list(),
+    ["Ears only"].list(),
+    ["Spoken guide"].list(),
+    ["Help in pieces", "Help in pieces"].list(),
+  )
+  tab = begin("Line 3")
+  play(tab, line_3)
+  change_settings(tab, switches.map(switch => Change.flip(switch)))
+  earlier = cues(_ => true).size
+  tab.press("space")
+  expect heading(tab) == "Play along" and lamps_lit(tab) == 1
+  expect cues(_ => true)[earlier..].all(cue => cue.pan == 0) == switches.has("One speaker")
+  expect tab.is_visible(css(".bird")) != switches.has("Ears only")
 }
 
 test "help in pieces starts on, and stays off after a reload" {

@@ -16,15 +16,16 @@ fn begin_measuring() -> BrowserTab {
   tab
 }
 
-test "tapping with the claps sets the delay, whatever it was before" {
+test "tapping with the claps sets the delay, whatever it was before, as far as it can be set" {
+  (late, delay) = each((180, 180), (550, 500), (-150, -100))
   tab = begin_measuring()
   for clap in cues(_ => true) {
-    wait_to_hear(clap.at + 180)
+    wait_to_hear(clap.at + late)
     tab.press_in(css("#tuner"), "space")
   }
 
   wait(3s)
-  expect tab.is_visible("Set to 180 ms.") and tab.value("Sound delay") == "180"
+  expect tab.is_visible("Set to {delay} ms.") and tab.value("Sound delay") == "{delay}"
 }
 
 test "without taps the delay is left alone" {
