@@ -1,8 +1,9 @@
 import icons { Icon }
 import widgets/tooltips
-import ./chamber { Chamber, on_key_down, on_key_up }
+import ./chamber { Chamber }
 import ./contents { Contents }
 import ./game
+import ./key
 import ./legend { Legend }
 import ./narrator { Narrator, WebNarrator }
 import ./options_dialog { OptionsDialog }
@@ -17,7 +18,7 @@ claim never uses Speaker.heard_at except [game.heard_at, tuner.time_since]
 claim never uses Speaker.play except [game.sound, tuner.play_claps]
 
 view Page() {
-  <main class="dark" on.keydown={on_key_down(event)} on.keyup={on_key_up(event)}>
+  <main class="dark" on.keydown={key.on_key_down(event)} on.keyup={key.on_key_up(event)}>
     <header>
       <h1>"Which Way the Birds Face"</h1>
       <Contents/>
@@ -40,7 +41,7 @@ view Tools() {
       disabled={not game.is_playing}
       on.click={
         game.pause()
-        Window.focus("key")
+        key.take_focus()
       }
     >
       <Icon name={icons.pause}/>
@@ -58,7 +59,7 @@ view Tools() {
     <OptionsDialog
       on.close={
         game.close_settings()
-        Window.focus("key")
+        key.take_focus()
       }
     />
   }

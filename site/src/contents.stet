@@ -1,7 +1,7 @@
 // The row of lessons to choose from.
 import icons { Icon }
-import ./chamber { pass_space_to_key }
 import ./game
+import ./key
 import ./lessons { Lesson, lessons }
 
 pub view Contents() {
@@ -29,9 +29,8 @@ view Entry(lesson: Lesson) {
     on.click={
       if not is_open { return }
       game.open(lesson)
-      Window.focus("key")
+      key.take_focus()
     }
-    on.keydown={if not is_open { pass_space_to_key(event) }}
   >
     match lesson.kind {
       :solo => "{lesson.number}"

@@ -2,6 +2,7 @@
 import ./birds { Bird, Facing }
 import ./carvings { Carving }
 import ./game
+import ./key
 
 table how_to_play(bird: Bird, facing: Facing) -> Str {
   :owl     | _      => "Hold for two beats"
@@ -23,7 +24,7 @@ pub view Legend() {
         on.click={
           game.hear_bird(bird)
           // After a mouse has been here, the space bar should still start the lesson.
-          if event.click_count > 0 { Window.focus("key") }
+          if event.click_count > 0 { key.take_focus() }
         }
       >
         <svg viewBox="-80 -185 185 190" aria-hidden="true">
