@@ -18,19 +18,19 @@ pub table Phase | facing: Facing | has_turned: Bool | is_played: Bool {
 }
 
 // Each clean pass with the birds lights a lamp. `misses` counts the tries since they turned. Once
-// pieces have begun, `piece` says which is being played, where the shortest is 0.
+// pieces have begun, `piece_index` says which is being played, where the shortest is 0.
 pub data Standing {
   phase: Phase = :along,
   lamps: Int = 0,
   misses: Int = 0,
   has_turned_back: Bool = false,
-  piece: Int? = none,
+  piece_index: Int? = none,
 }
 
 // Where the player stands after a pass through the line, or none if the lesson is over.
-// `last_piece` is the one that is the whole line.
-pub fn Standing.after(self, kind: Kind, last_piece: Int, is_clean: Bool) -> Standing? {
-  spec is_whole_line = (@piece else last_piece) >= last_piece
+// `last_index` is that of the piece which is the whole line.
+pub fn Standing.after(self, kind: Kind, last_index: Int, is_clean: Bool) -> Standing? {
+  spec is_whole_line = (@piece_index else last_index) >= last_index
   spec turns_back = @phase.has_turned and result?.phase == :along
 
   // Only playing the whole line backward makes the birds sing it that way, and only that brings the
@@ -70,11 +70,11 @@ pub fn Standing.after(self, kind: Kind, last_piece: Int, is_clean: Bool) -> Stan
   // piece, and two misses to the one before. Nothing else changes the piece.
   claim if result is some(next) { next.has_turned_back == (@has_turned_back or turns_back) }
   claim if result is some(next) {
-    match @piece {
-      _ if not turns_back => next.piece == @piece
-      none => next.piece == if @has_turned_back { some(0) } else { none }
-      some(piece) => next.piece is some(new)
-        and new == if is_clean { piece + 1 } else { max(piece - 1, 0) }
+    match @piece_index {
+      _ if not turns_back => next.piece_index == @piece_index
+      none => next.piece_index == if @has_turned_back { some(0) } else { none }
+      some(index) => next.piece_index is some(new)
+        and new == if is_clean { index + 1 } else { max(index - 1, 0) }
     }
   }
 
@@ -84,7 +84,7 @@ pub fn Standing.after(self, kind: Kind, last_piece: Int, is_clean: Bool) -> Stan
     :along if kind == :duet => @turned(:duet)
     :along => @turned(:backward)
     :backward | :duet if not is_clean => @after_miss()
-    :backward if @piece is some(piece) and piece < last_piece => turned_back(piece + 1)
+    :backward if @piece_index is some(index) and index < last_index => turned_back(index + 1)
     :backward => Standing { ..self, phase: :answer }
     :duet => Standing { ..self, phase: :chorus }
     :answer => Standing { ..self, phase: :melody }
@@ -100,14 +100,14 @@ fn Standing.turned(self, phase: Phase) -> Standing {
 // it.
 fn Standing.after_miss(self) -> Standing {
   if @misses + 1 < tries_per_turn { return Standing { ..self, misses: @misses + 1 } }
-  match @piece {
-    some(piece) => turned_back(max(piece - 1, 0))
+  match @piece_index {
+    some(index) => turned_back(max(index - 1, 0))
     none if @has_turned_back => turned_back(0)
     none => turned_back(none)
   }
 }
 
 // One clean pass will turn the birds once more.
-fn turned_back(piece: Int?) -> Standing {
-  Standing { phase: :along, lamps: lamps_to_light - 1, has_turned_back: true, piece }
+fn turned_back(piece_index: Int?) -> Standing {
+  Standing { phase: :along, lamps: lamps_to_light - 1, has_turned_back: true, piece_index }
 }

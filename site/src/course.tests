@@ -27,7 +27,7 @@ fn pieces_after(passes: Str) -> List<Int?> {
   for pass in passes.replace(" ", "").chars {
     was_turned = standing.phase.has_turned
     standing = standing.after(:solo, 2, pass == '+') else panic("the lesson ended")
-    if was_turned and standing.phase == :along { pieces.push(standing.piece) }
+    if was_turned and standing.phase == :along { pieces.push(standing.piece_index) }
   }
 
   pieces

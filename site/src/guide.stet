@@ -45,7 +45,7 @@ const numbers = ["one", "two", "three", "four", "five", "six", "seven"]
 
 // There is nothing to name until pieces have begun, or if the whole line is the only one.
 pub fn piece_name(session: Session) -> Text? {
-  if session.standing.piece is none or session.pieces.size == 1 { return none }
+  if session.standing.piece_index is none or session.piece_sizes.size == 1 { return none }
   if session.round.silent.is_empty() { return "The whole line" }
   "Last {numbers[session.round.row.size - 1]} birds"
 }

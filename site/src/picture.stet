@@ -45,7 +45,7 @@ pub view Wall(line: Line, scene: Scene, has_two_rows: Bool, is_dark: Bool) {
         <Words line={line} singer={scene.pose.singer} dimmed={scene.dimmed}/>
       }
     </svg>
-    if scene.piece is some(name) { <strong class="piece">{name}</strong> }
+    if scene.piece_name is some(name) { <strong class="piece">{name}</strong> }
   </div>
 }
 

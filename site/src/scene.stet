@@ -33,7 +33,7 @@ pub data Scene {
   ink: List<Ink> = [],
   lower: LowerRow = LowerRow {},
   dimmed: Int = 0,
-  piece: Text? = none,
+  piece_name: Text? = none,
   lamps: Int = 0,
   stars: Int = 0,
   is_dawn: Bool = false,
@@ -56,7 +56,7 @@ fn at_rest(session: Session) -> Scene {
     reading: facing,
     lower: lower_row(round, round.end()),
     dimmed: round.silent.size,
-    piece: if round.phase.is_played { piece_name(session) } else { none },
+    piece_name: if round.phase.is_played { piece_name(session) } else { none },
     lamps: session.standing.lamps,
     is_dawn: not round.phase.is_played,
   }

@@ -12,13 +12,13 @@ import ./wall { Line, lines }
 // A round that has been played and judged.
 pub data Pass { round: Round, presses: List<Span>, verdict: Verdict }
 
-// `pieces` has the number of birds in each piece. A lesson that isn't taught in pieces has just
-// one, which is the whole line.
+// `piece_sizes` has the number of birds in each piece. A lesson that isn't taught in pieces has
+// just one, which is the whole line.
 pub type Session {
   pub readonly kind: Kind,
   pub readonly line: Line,
   pub readonly helps_in_pieces: Bool,
-  pub readonly pieces: List<Int>,
+  pub readonly piece_sizes: List<Int>,
   pub readonly round: Round,
   pub readonly standing: Standing = Standing {},
   pub readonly last_pass: Pass? = none,
@@ -28,16 +28,17 @@ pub type Session {
   claim @round.phase == @standing.phase
   // What is played is always the line's own last birds, and as many as the piece has.
   claim @round.silent + @round.row == @line.row
-  claim match @standing.piece {
-    some(piece) => @pieces.get(piece) == @round.row.size
+  claim match @standing.piece_index {
+    some(index) => @piece_sizes.get(index) == @round.row.size
     none => @round.row == @line.row
   }
-  claim @pieces.last() == @line.row.size
-  claim every i in 0..@pieces.size - 1 {
-    2 <= @pieces[i] < @line.row.size and is_worth_turning(last_birds(@line.row, @pieces[i]))
+  claim @piece_sizes.last() == @line.row.size
+  claim every i in 0..@piece_sizes.size - 1 {
+    2 <= @piece_sizes[i] < @line.row.size
+      and is_worth_turning(last_birds(@line.row, @piece_sizes[i]))
   }
   // A duet, the song and any lesson without that help have no other piece.
-  claim (@helps_in_pieces and @kind is :solo | :quarry) or @pieces.size == 1
+  claim (@helps_in_pieces and @kind is :solo | :quarry) or @piece_sizes.size == 1
   // The birds' answer and the melody are never of less than the whole line.
   claim @round.phase is :along | :backward or @round.row == @line.row
   claim if @round.phase is :duet | :chorus { @kind == :duet }
@@ -53,9 +54,11 @@ pub fn Session.new(
   claim kind == :song or result.round.phase == :along
   claim kind == :song
     or result.standing
-      == Standing { phase: :along, lamps: 0, misses: 0, has_turned_back: false, piece: none }
+      == Standing { phase: :along, lamps: 0, misses: 0, has_turned_back: false, piece_index: none }
   claim result.helps_in_pieces == helps_in_pieces
-  claim if helps_in_pieces and kind is :solo | :quarry { result.pieces == piece_sizes(line.row) }
+  claim if helps_in_pieces and kind is :solo | :quarry {
+    result.piece_sizes == piece_sizes(line.row)
+  }
 
   has_pieces = helps_in_pieces and kind is :solo | :quarry
   phase: Phase = if kind == :song { :melody } else { :along }
@@ -63,7 +66,7 @@ pub fn Session.new(
     kind,
     line,
     helps_in_pieces,
-    pieces: if has_pieces { piece_sizes(line.row) } else { [line.row.size] },
+    piece_sizes: if has_pieces { piece_sizes(line.row) } else { [line.row.size] },
     round: Round { row: line.row, pace, previous: phase, phase, start },
     standing: Standing { phase, lamps: if kind == :song { lamps_to_light } else { 0 } },
   }
@@ -160,7 +163,7 @@ pub fn Session.conclude(edit self, earliest: Int) -> Bool {
   claim @held_since == old @held_since
 
   // Only a clean pass counts as one, so a try that is sat out is a miss.
-  claim (old @standing).after(old @kind, old @pieces.size - 1, is_clean)
+  claim (old @standing).after(old @kind, old @piece_sizes.size - 1, is_clean)
     == if result { some(@standing) } else { none }
 
   // The birds sing a line turned just after the player has played all of it backward without a
@@ -182,7 +185,7 @@ pub fn Session.conclude(edit self, earliest: Int) -> Bool {
 
   // The next round is on the same line, and has the same birds unless it begins with their walk
   // back.
-  claim @line == old @line and @pieces == old @pieces
+  claim @line == old @line and @piece_sizes == old @piece_sizes
   claim @round.row == was.row
     or (was.phase == :backward and @round.phase == :along and @round.has_walk())
 
@@ -219,13 +222,13 @@ pub fn Session.conclude(edit self, earliest: Int) -> Bool {
 
   presses = @presses(@round.deadline())
   verdict = verdict_on(presses, @round.targets(), @round.pace)
-  next = @standing.after(@kind, @pieces.size - 1, verdict == :clean) else return false
+  next = @standing.after(@kind, @piece_sizes.size - 1, verdict == :clean) else return false
   verdict_length = if verdict == :listened { 0 } else { @round.pace.beat }
   var round = @round.followed_by(next.phase, earliest + verdict_length)
   if @round.phase == :along { round.recording = Recording { presses, pace: @round.pace } }
-  if next.piece is some(piece) {
-    round.row = last_birds(@line.row, @pieces[piece])
-    round.silent = @line.row[..@line.row.size - @pieces[piece]]
+  if next.piece_index is some(index) {
+    round.row = last_birds(@line.row, @piece_sizes[index])
+    round.silent = @line.row[..@line.row.size - @piece_sizes[index]]
   }
 
   self = Session {
@@ -243,7 +246,7 @@ pub fn Session.conclude(edit self, earliest: Int) -> Bool {
 pub fn Session.start_round_again(edit self, start: Int, pace: Pace) {
   claim @round == Round { ..old @round, start, pace }
   claim @standing == old @standing and @released.is_empty() and @held_since is none
-  claim @pieces == old @pieces and @line == old @line and @kind == old @kind
+  claim @piece_sizes == old @piece_sizes and @line == old @line and @kind == old @kind
   claim @helps_in_pieces == old @helps_in_pieces
 
   // The pass that was interrupted gets no bell or knock.
