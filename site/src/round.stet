@@ -78,15 +78,15 @@ fn Round.beat_from(self, time: Int) -> Int {
   @time_of((time - @start).ceil_div(@pace.beat))
 }
 
-// `earliest` is the first moment for which a sound can still be scheduled.
-pub fn Round.followed_by(self, phase: Phase, earliest: Int) -> Round {
+// When the round after this one starts. `earliest` is the first moment for which a sound can still
+// be scheduled.
+pub fn Round.next_start(self, earliest: Int) -> Int {
   // If the page has been held up, the next round waits for a later beat. So its warning is never
   // cut short, and the pulse never stumbles.
-  claim result.start >= earliest and result.start >= @end()
-  claim (result.start - @start) % @pace.beat == 0 and result.pace == @pace
-  claim result.previous == @phase and result.phase == phase and result.row == @row
+  claim result >= earliest and result >= @end()
+  claim (result - @start) % @pace.beat == 0
 
-  Round { ..self, previous: @phase, phase, start: @beat_from(max(@end(), earliest)) }
+  @beat_from(max(@end(), earliest))
 }
 
 // What has to be played backward is the mirror image of what was played along with the birds.

@@ -22,14 +22,14 @@ test "the targets follow the way that the birds face" {
 
 test "the next round follows after a breath, or on a later beat if the page was held up" {
   round = round_of(:along, :along)
-  expect round.followed_by(:backward, 5800).start == 6400
-  expect round.followed_by(:backward, 6401).start == 6850
+  expect round.next_start(5800) == 6400
+  expect round.next_start(6401) == 6850
 }
 
 test "playing a turned line the old way never passes, however early or late it is played" {
   for line in lines {
     round = Round { ..round_of(:along, :along), row: line.row, pace: :brisk }
-    turned = round.followed_by(:backward, 0).targets()
+    turned = Round { ..round, phase: :backward }.targets()
     for shift in -900..900 by 10 {
       presses =
         round.targets().map(span => Span { from: span.from + shift, to: span.to + shift - 250 })

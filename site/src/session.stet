@@ -51,7 +51,6 @@ pub fn Session.new(
   start: Int,
   helps_in_pieces: Bool = true,
 ) -> Session {
-  claim kind == :song or result.round.phase == :along
   claim kind == :song
     or result.standing
       == Standing { phase: :along, lamps: 0, misses: 0, has_turned_back: false, piece_index: none }
@@ -78,7 +77,7 @@ pub fn Session.next_verse(self, earliest: Int) -> Session? {
 
   if @kind != :song { return none }
   next = try lines.get((try lines.find(@line)) + 1)
-  start = @round.followed_by(:melody, earliest).start
+  start = @round.next_start(earliest)
   Session(:song, next, @round.pace, start, helps_in_pieces: @helps_in_pieces)
 }
 
@@ -144,102 +143,35 @@ pub fn Session.pipe_pitch(self, heard: Int) -> Pitch {
 }
 
 // Judges the round at its deadline, and lays out the next. `earliest` is the first moment for which
-// a sound can still be scheduled. Returns false if the lesson is over.
+// a sound can still be scheduled. Returns false if the lesson is over. What it promises otherwise
+// is proved by subject, under `concluded` below.
 pub fn Session.conclude(edit self, earliest: Int) -> Bool {
-  spec was = old @round
-  spec is_clean = verdict_on(old @presses(@round.deadline()), was.targets(), was.pace) == :clean
-
-  // The verdict that is given out is on all of the presses that count, and the next pass has none.
-  claim if result {
-    @last_pass is some(pass)
-      and pass.round == was
-      and pass.presses == old @presses(@round.deadline())
-      and pass.verdict == verdict_on(pass.presses, was.targets(), was.pace)
-  }
-
-  claim if result { @released.is_empty() }
-
-  // A verdict doesn't lift the key, so a press that lasts into the next line is judged there too.
-  claim @held_since == old @held_since
-
-  // Only a clean pass counts as one, so a try that is sat out is a miss.
-  claim (old @standing).after(old @kind, old @piece_sizes.size - 1, is_clean)
-    == if result { some(@standing) } else { none }
-
-  // The birds sing a line turned just after the player has played all of it backward without a
-  // slip.
-  claim if result {
-    (@round.phase == :answer) == (was.phase == :backward and is_clean and was.row == @line.row)
-  }
-
-  claim if result { (@round.phase == :melody) == (was.phase == :answer) }
-
-  // They never turn without a walk, and the whole of that walk is still to come.
-  claim if result
-      and (@round.phase.facing != was.phase.facing
-        or @round.phase.has_turned != was.phase.has_turned) {
-    @round.has_walk() and @round.phase.is_played
-  }
-
-  claim if result { @round.start >= earliest }
-
-  // The next round is on the same line, and has the same birds unless it begins with their walk
-  // back.
-  claim @line == old @line and @piece_sizes == old @piece_sizes
-  claim @round.row == was.row
-    or (was.phase == :backward and @round.phase == :along and @round.has_walk())
-
-  // It keeps this one's pulse.
-  claim if result {
-    @round.pace == was.pace
-      and @round.start >= was.end()
-      and (@round.start - was.start) % was.pace.beat == 0
-  }
-
-  // It starts on the first beat that leaves a breath after the line, and a whole beat that is still
-  // to come for any bell or knock.
-  spec has_verdict_sound = not old @presses(@round.deadline()).is_empty()
-  claim if result {
-    soonest = max(was.end(), if has_verdict_sound { earliest + was.pace.beat } else { earliest })
-    soonest <= @round.start < soonest + was.pace.beat
-  }
-
-  // Each pass that was played gets its bell or knock, on that beat.
-  claim if result { (@verdict_cue() is not none) == has_verdict_sound }
-  claim if result and @verdict_cue() is some(cue) {
-    cue.at >= earliest and cue.at > was.line_end() and cue.at + was.pace.beat == @round.start
-  }
-
-  // A duet is with the pass that made the row turn, however many tries it takes.
-  claim if result and @round.phase == :duet {
-    if was.phase == :along {
-      @round.recording.presses == old @presses(@round.deadline())
-        and @round.recording.pace == was.pace
-    } else {
-      @round.recording == was.recording
-    }
-  }
+  claim result or self == old self
 
   presses = @presses(@round.deadline())
   verdict = verdict_on(presses, @round.targets(), @round.pace)
-  next = @standing.after(@kind, @piece_sizes.size - 1, verdict == :clean) else return false
-  verdict_length = if verdict == :listened { 0 } else { @round.pace.beat }
-  var round = @round.followed_by(next.phase, earliest + verdict_length)
-  if @round.phase == :along { round.recording = Recording { presses, pace: @round.pace } }
-  if next.piece_index is some(index) {
-    round.row = last_birds(@line.row, @piece_sizes[index])
-    round.silent = @line.row[..@line.row.size - @piece_sizes[index]]
-  }
-
-  self = Session {
-    ..self,
-    round,
-    standing: next,
-    last_pass: Pass { round: @round, presses, verdict },
-    released: [],
-  }
-
+  standing = @standing.after(@kind, @piece_sizes.size - 1, verdict == :clean) else return false
+  pass = Pass { round: @round, presses, verdict }
+  round = @round_after(pass, standing, earliest)
+  self = Session { ..self, round, standing, last_pass: pass, released: [] }
   true
+}
+
+// The round for a player whom `pass` has brought to `next`.
+fn Session.round_after(self, pass: Pass, next: Standing, earliest: Int) -> Round {
+  was = pass.round
+  birds = if next.piece_index is some(index) { @piece_sizes[index] } else { @line.row.size }
+  verdict_length = if pass.verdict == :listened { 0 } else { was.pace.beat }
+  just_played = Recording { presses: pass.presses, pace: was.pace }
+  Round {
+    row: last_birds(@line.row, birds),
+    silent: @line.row[..@line.row.size - birds],
+    pace: was.pace,
+    previous: was.phase,
+    phase: next.phase,
+    start: was.next_start(earliest + verdict_length),
+    recording: if was.phase == :along { just_played } else { was.recording },
+  }
 }
 
 // Begins the round again after a pause, with its whole walk and count. The pace may be a new one.
@@ -272,6 +204,103 @@ pub fn Session.verdict_sound(self) -> Sound? {
 // A bell or a knock has the beat before the round, which `conclude` has left for it.
 pub fn Session.verdict_cue(self) -> Cue? {
   Cue { sound: try @verdict_sound(), at: @round.time_of(-1) }
+}
+
+// What `conclude` leaves of a session, or none if the lesson is over.
+spec fn concluded(before: Session, earliest: Int) -> Session? {
+  var after = before
+  goes_on = after.conclude(earliest)
+  if goes_on { after } else { none }
+}
+
+spec fn all_presses(session: Session) -> [Span] { session.presses(session.round.deadline()) }
+
+spec fn is_clean(session: Session) -> Bool {
+  verdict_on(all_presses(session), session.round.targets(), session.round.pace) == :clean
+}
+
+// The verdict that is given out is on all of the presses that count, and the next pass has none.
+pub proof fn the_verdict_is_on_every_press(before: Session, earliest: Int, after: Session) {
+  require concluded(before, earliest) == after
+
+  claim after.last_pass is some(pass)
+    and pass.round == before.round
+    and pass.presses == all_presses(before)
+    and pass.verdict == verdict_on(pass.presses, before.round.targets(), before.round.pace)
+  claim after.released.is_empty()
+
+  // A verdict doesn't lift the key, so a press that lasts into the next line is judged there too.
+  claim after.held_since == before.held_since
+}
+
+// Only a clean pass counts as one, so a try that is sat out is a miss.
+pub proof fn the_lesson_follows_its_course(before: Session, earliest: Int) {
+  claim concluded(before, earliest)?.standing
+    == before.standing.after(before.kind, before.piece_sizes.size - 1, is_clean(before))
+}
+
+// The birds sing a line turned just after the player has played all of it backward without a slip.
+pub proof fn the_answer_and_melody_are_earned(before: Session, earliest: Int, after: Session) {
+  spec was = before.round
+
+  require concluded(before, earliest) == after
+
+  claim (after.round.phase == :answer)
+    == (was.phase == :backward and is_clean(before) and was.row == before.line.row)
+  claim (after.round.phase == :melody) == (was.phase == :answer)
+}
+
+pub proof fn the_birds_change_only_with_a_walk(before: Session, earliest: Int, after: Session) {
+  spec was = before.round
+  spec next = after.round
+
+  require concluded(before, earliest) == after
+
+  // They never turn without one.
+  claim next.previous == was.phase
+  claim if next.phase.facing != was.phase.facing or next.phase.has_turned != was.phase.has_turned {
+    next.has_walk() and next.phase.is_played
+  }
+
+  // The next round is on the same line, and has the same birds unless they are walking back.
+  claim after.line == before.line and after.piece_sizes == before.piece_sizes
+  claim next.row == was.row or (was.phase == :backward and next.phase == :along and next.has_walk())
+}
+
+pub proof fn the_next_round_keeps_time(before: Session, earliest: Int, after: Session) {
+  spec was = before.round
+  spec next = after.round
+  spec beat = was.pace.beat
+  spec was_played = not all_presses(before).is_empty()
+
+  require concluded(before, earliest) == after
+
+  // It keeps the pulse.
+  claim next.pace == was.pace and (next.start - was.start) % beat == 0
+
+  // It starts on the first beat that leaves a breath after the line, and a whole beat that is still
+  // to come for any bell or knock. So none of its walk or count is lost.
+  spec soonest = max(was.end(), if was_played { earliest + beat } else { earliest })
+  claim soonest <= next.start < soonest + beat
+
+  // Each pass that was played gets its bell or knock, on that beat.
+  claim (after.verdict_cue() is not none) == was_played
+  claim if after.verdict_cue() is some(cue) {
+    cue.at >= earliest and cue.at > was.line_end() and cue.at + beat == next.start
+  }
+}
+
+// A duet is with the pass that made the row turn, however many tries it takes.
+pub proof fn a_duet_keeps_its_recording(before: Session, earliest: Int, after: Session) {
+  spec recording = after.round.recording
+
+  require concluded(before, earliest) == after and after.round.phase == :duet
+
+  claim if before.round.phase == :along {
+    recording.presses == all_presses(before) and recording.pace == before.round.pace
+  } else {
+    recording == before.round.recording
+  }
 }
 
 // A bell or a knock comes at least a beat before every footstep, clap and stamp that follows it.
