@@ -22,7 +22,10 @@ pub fn is_hold(note: Span, pace: Pace) -> Bool { note.length() > pace.beat }
 
 pub type Fault = missed | early | late | cut_short | held_on
 
-pub type Verdict = clean | listened | slipped(note: Int, fault: Fault) | extra(before_note: Int)
+// A `stray` press plays no note, since it comes long before the next one or after the last. It
+// needn't be one too many: it may be in a rest, or that note played very early. remarks.stet tells
+// which.
+pub type Verdict = clean | listened | slipped(note: Int, fault: Fault) | stray(before_note: Int)
 
 // What is wrong with `press` as a way to play `note`, if anything.
 pub fn fault_in(press: Span, note: Span, pace: Pace) -> Fault? {
@@ -80,11 +83,11 @@ pub fn verdict_on(presses: [Span], notes: [Span], pace: Pace) -> Verdict {
   if presses.is_empty() { return :listened }
   for i, note in notes {
     press = presses.get(i) else return :slipped(i, :missed)
-    if press.from <= note.from - pace.beat + pace.leeway() { return :extra(i) }
+    if press.from <= note.from - pace.beat + pace.leeway() { return :stray(i) }
     if fault_in(press, note, pace) is some(fault) { return :slipped(i, fault) }
   }
 
-  if presses.size > notes.size { return :extra(notes.size) }
+  if presses.size > notes.size { return :stray(notes.size) }
   for i, note in notes {
     if not is_hold(note, pace) { continue }
     for j, other in notes {

@@ -26,7 +26,7 @@ test "the owl has to be held into its second beat" {
 }
 
 test "a rest can't be tapped in, or held through" {
-  expect judged([(0, 700), (900, 980), (1350, 1400), (1800, 1850)]) == :extra(2)
+  expect judged([(0, 700), (900, 980), (1350, 1400), (1800, 1850)]) == :stray(2)
   expect judged([(0, 700), (900, 1574), (1800, 1850)]) == :clean
   expect judged([(0, 700), (900, 1575), (1800, 1850)]) == :slipped(1, :held_on)
 }
@@ -34,7 +34,7 @@ test "a rest can't be tapped in, or held through" {
 test "a note that is left out, or one too many, is named" {
   expect judged([(0, 700), (1800, 1850)]) == :slipped(1, :missed)
   expect judged([(0, 700), (900, 980)]) == :slipped(2, :missed)
-  expect judged([(0, 700), (900, 980), (1800, 1850), (2250, 2300)]) == :extra(3)
+  expect judged([(0, 700), (900, 980), (1800, 1850), (2250, 2300)]) == :stray(3)
 }
 
 test "the owl has to outlast every tap, and a tie is a slip" {
@@ -47,7 +47,7 @@ test "any other slip is named before an owl that a tap outlasted" {
   expect judged([(0, 500), (900, 1500), (1960, 2000)]) == :slipped(2, :late)
   expect judged([(0, 500), (900, 1575), (1800, 1850)]) == :slipped(1, :held_on)
   expect judged([(0, 500), (900, 1500)]) == :slipped(2, :missed)
-  expect judged([(0, 500), (900, 1500), (1800, 1850), (2250, 2300)]) == :extra(3)
+  expect judged([(0, 500), (900, 1500), (1800, 1850), (2250, 2300)]) == :stray(3)
 }
 
 test "the first owl that was too short is named, and owls aren't compared with each other" {

@@ -10,10 +10,18 @@ pub data Remark { shown: Text, spoken: Text = "" }
 
 const ordinals = ["first", "second", "third", "fourth", "fifth", "sixth", "seventh", "eighth"]
 
+// These have names so that the claims below still speak of them if they are reworded.
+const too_many = Remark { shown: "That was a press too many.", spoken: "Too many." }
+
+const rest_comes_first = Remark {
+  shown: "The vulture’s rest now comes before its rasp.",
+  spoken: "Rest, then rasp.",
+}
+
 // `next` is where the pass has left the player, since any advice is for the pass to come.
 pub fn remark_on(pass: Pass, next: Standing) -> Remark? {
-  claim if result?.spoken == "Too many." { pass.presses.size > pass.round.row.size }
-  claim if result?.spoken == "Rest, then rasp." { next.phase.facing == :right }
+  claim if result?.spoken == too_many.spoken { pass.presses.size > pass.round.row.size }
+  claim if result?.spoken == rest_comes_first.spoken { next.phase.facing == :right }
 
   if was_forward(pass) {
     advice = if next.phase.facing == :right { " Begin from the other end." } else { "" }
@@ -27,10 +35,10 @@ pub fn remark_on(pass: Pass, next: Standing) -> Remark? {
       shown: "Clean. {lamps_to_light - next.lamps} more, and the birds will turn.",
     }
     :slipped(note, fault) => on_slip(pass, note, fault)
-    :extra(note) if is_in_rest(pass, note) => on_rest(pass.round.phase.facing, next.phase.facing)
+    :stray(note) if is_in_rest(pass, note) => on_rest(pass.round.phase.facing, next.phase.facing)
     // With no press to spare, the one that came before this note was meant for it.
-    :extra(note) if pass.presses.size <= pass.round.row.size => on_slip(pass, note, :early)
-    :extra(_) => Remark { shown: "That was a press too many.", spoken: "Too many." }
+    :stray(note) if pass.presses.size <= pass.round.row.size => on_slip(pass, note, :early)
+    :stray(_) => too_many
   }
 }
 
@@ -63,14 +71,11 @@ fn on_rest(played: Facing, next: Facing) -> Remark {
       shown: "You played in the vulture’s rest.",
       spoken: "Mind the rest.",
     }
-    (:right, :right) => Remark {
-      shown: "The vulture’s rest now comes before its rasp.",
-      spoken: "Rest, then rasp.",
-    }
+    (:right, :right) => rest_comes_first
   }
 }
 
-// Whether the extra press that came before a note fell in a rest.
+// Whether the stray press that came before a note fell in a rest.
 fn is_in_rest(pass: Pass, note: Int) -> Bool {
   targets = pass.round.targets()
   rest_from = if note == 0 { 0 } else { targets[note - 1].to }

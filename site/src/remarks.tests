@@ -37,7 +37,7 @@ test "a slip names its note in the order of playing" {
   expect shown_after(:backward, [(0, 700)]) == "You missed the second note, the quail chick’s."
 }
 
-test "a press in a rest is told from any other extra press" {
+test "a press in a rest is told from any other stray press" {
   expect shown_after(:along, [(0, 80), (450, 500), (900, 950)])
     == "Leave a rest after the vulture’s rasp."
   expect shown_after(:backward, [(0, 700), (900, 950), (1350, 1400)])

@@ -197,7 +197,7 @@ pub fn Session.verdict_sound(self) -> Sound? {
   match pass.verdict {
     :listened => none
     :clean => :bell(if pass.round.phase == :along { @standing.lamps } else { lamps_to_light + 1 })
-    :slipped(_, _) | :extra(_) => :knock
+    :slipped(_, _) | :stray(_) => :knock
   }
 }
 

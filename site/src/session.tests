@@ -23,7 +23,7 @@ test "once the birds have turned, only the reversed line is clean" {
 test "tapping with the count is harmless, but holding the key on from it isn't" {
   var session = Session(:solo, lines[0], :steady, 0)
   expect play_pass(edit session, spans([(-900, -820), (-300, -250)]) + forward) == :clean
-  expect play_pass(edit session, spans([(-450, 700), (900, 980), (1350, 1430)])) == :extra(0)
+  expect play_pass(edit session, spans([(-450, 700), (900, 980), (1350, 1430)])) == :stray(0)
   expect play_pass(edit session, spans([(-450, -400)])) == :listened
   expect session.verdict_sound() is none
 }
@@ -36,7 +36,7 @@ const sixth = spans([
 test "a tap anywhere in a closing rest spoils the pass, and one in the breath after it doesn't" {
   var session = Session(:solo, lines[5], :steady, 0)
   for tap in [4050, 4274, 4275, 4400, 4499, 4500, 4724] {
-    expect play_pass(edit session, sixth + spans([(tap, tap + 20)])) == :extra(7)
+    expect play_pass(edit session, sixth + spans([(tap, tap + 20)])) == :stray(7)
   }
 
   expect play_pass(edit session, sixth + spans([(4725, 4745)])) == :clean
@@ -50,9 +50,9 @@ test "an opening rest can't be tapped in, or held through from the count" {
     (450, 530), (900, 980), (1350, 1430), (1800, 2500), (2700, 2780), (3150, 3230), (3600, 4300),
   ])
   (stray, verdict) = each(
-    ((0, 20), Verdict.extra(0)),
+    ((0, 20), Verdict.stray(0)),
     ((260, 280), Verdict.slipped(0, :early)),
-    ((-450, 225), Verdict.extra(0)),
+    ((-450, 225), Verdict.stray(0)),
   )
   expect play_pass(edit session, spans([stray]) + turned) == verdict
   expect play_pass(edit session, spans([(-450, 224)]) + turned) == :clean
@@ -63,7 +63,7 @@ test "a key that is held past a verdict spoils that pass, and the next if it las
   press_each(edit session, backward[..2])
   session.press(session.round.line_start() + 900)
   expect play_pass(edit session, []) == :slipped(2, :held_on)
-  (let_go, verdict) = each((-2000, Verdict.clean), (224, Verdict.clean), (225, Verdict.extra(0)))
+  (let_go, verdict) = each((-2000, Verdict.clean), (224, Verdict.clean), (225, Verdict.stray(0)))
   session.release(session.round.line_start() + let_go)
   expect play_pass(edit session, backward) == verdict
 }
