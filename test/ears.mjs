@@ -245,7 +245,7 @@ test("after a new pace, a duet's warning and echo are heard at it, and it is jud
   assert.equal(await game.heading(), "Both ways at once");
 });
 
-// Half a second is left for the room's echo to die away.
+// Half a second is left for the room's reverberation to die away.
 async function assertFallsSilent(game) {
   const now = await game.now();
   const peak = (await game.listen(now + 500, now + 3000)).peak();

@@ -14,7 +14,7 @@ pub view Chamber() {
         line={game.line}
         scene={game.scene}
         has_two_rows={game.lesson.kind == :duet}
-        is_dark={options.chosen.is_wall_hidden and not game.scene.is_dawn}
+        is_wall_hidden={options.chosen.is_wall_hidden and not game.scene.is_dawn}
       />
     }
     <Lamps lit={game.scene.lamps}/>

@@ -28,8 +28,7 @@ pub data Cue { sound: Sound, at: Int, length: Int = 0, pan: Pan = 0 }
 // Where on the wall a note's bird stands.
 pub fn pan_of(note: Note, round: Round) -> Pan {
   middle = (note.start + note.end()) * round.pace.half_beat()
-  from_left = if round.phase.facing == :left { middle } else { round.line_length() - middle }
-  pan_along(round.silent_length() + from_left, round.silent_length() + round.line_length())
+  pan_along(round.place_on_wall(middle), round.silent_length() + round.line_length())
 }
 
 // The place that is `part` of the way from the left end of a line that is `whole` long.

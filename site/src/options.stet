@@ -14,6 +14,7 @@ pub data Options {
   is_spoken: Bool = true,
   helps_in_pieces: Bool = true,
   has_one_speaker: Bool = false,
+  // Settings calls this "Ears only".
   is_wall_hidden: Bool = false,
   delay: Delay = 0,
 }

@@ -35,10 +35,10 @@
   transition: opacity 2s;
 }
 
-.wall.unlit { background-color: #1d1611; transition: none }
-.unlit svg { visibility: hidden }
+.wall.wall-hidden { background-color: #1d1611; transition: none }
+.wall-hidden svg { visibility: hidden }
 
-.unlit p {
+.wall-hidden p {
   position: absolute;
   inset: 0;
   display: grid;

@@ -13,15 +13,15 @@ const inset = 5.0
 fn x_of(beats: Int) -> F64 { F64(beats) * beat_width }
 
 // The first row of birds stands on the line where y is 0.
-pub view Wall(line: Line, scene: Scene, has_two_rows: Bool, is_dark: Bool) {
+pub view Wall(line: Line, scene: Scene, has_two_rows: Bool, is_wall_hidden: Bool) {
   width = x_of(beats_in(line.row))
   piece_start = x_of(beats_in(line.row[..scene.dimmed]))
   (top, height) = if has_two_rows { (-205, 530) } else { (-270, 385) }
   names = line.row.map(glyph => glyph.bird.title).join(", ")
   second_row = if has_two_rows { ". A second row faces {scene.lower.reading.name}" } else { "" }
 
-  <div class="wall" class.dawn={scene.is_dawn} class.unlit={is_dark}>
-    if is_dark { <p>"The wall is dark. Use your ears."</p> }
+  <div class="wall" class.dawn={scene.is_dawn} class.wall-hidden={is_wall_hidden}>
+    if is_wall_hidden { <p>"The wall is dark. Use your ears."</p> }
     <svg
       viewBox="{-margin} {top} {width + 2.0 * margin} {height}"
       style.--span="{width + 2.0 * margin}px"

@@ -43,6 +43,12 @@ pub fn Round.line_length(self) -> Int { beats_in(@row) * @pace.beat }
 // How long the silent birds would have taken, which is how far along the wall the others stand.
 pub fn Round.silent_length(self) -> Int { beats_in(@silent) * @pace.beat }
 
+// How far from the wall's left end the reading has got, `time` into the line. That is measured by
+// how long it takes to read so far.
+pub fn Round.place_on_wall(self, time: Int) -> Int {
+  @silent_length() + (if @phase.facing == :left { time } else { @line_length() - time })
+}
+
 pub fn Round.line_end(self) -> Int { @line_start() + @line_length() }
 
 // By this time the last note has to have been let go, so the pass can be judged.

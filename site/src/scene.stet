@@ -109,8 +109,7 @@ fn singer_at(round: Round, time: Int) -> Int? {
 }
 
 fn place_of(round: Round, time: Int) -> F64 {
-  from_left = if round.phase.facing == :left { time } else { round.line_length() - time }
-  F64(round.silent_length() + from_left) / F64(round.pace.beat)
+  F64(round.place_on_wall(time)) / F64(round.pace.beat)
 }
 
 // The birds go the way that they faced until only the last is in sight, turn there, and come back.

@@ -4,19 +4,19 @@ import random
 import ./voices { Curve, Layer }
 
 const volume = 0.8
-const echo_share = 0.2
-const echo_seconds = 1.1
+const reverb_share = 0.2
+const reverb_seconds = 1.1
 const noise_seconds = 2.0
 
-// Whatever is connected to `chamber` is heard in a small stone room.
-pub type Synth { context: AudioContext, noise: AudioBuffer, chamber: GainNode }
+// Whatever is connected to `mix` is heard, with the reverberation of a small stone room.
+pub type Synth { context: AudioContext, noise: AudioBuffer, mix: GainNode }
 
 pub fn Synth.new(context: AudioContext) -> Synth {
-  chamber = GainNode(context, gain: volume)
-  walls = ConvolverNode(context, buffer: noise_buffer(context, 2, echo_seconds, fade: 7.0))
-  chamber.connect(context.destination)
-  chamber.connect(walls).connect(GainNode(context, gain: echo_share)).connect(context.destination)
-  Synth { context, noise: noise_buffer(context, 1, noise_seconds), chamber }
+  mix = GainNode(context, gain: volume)
+  reverb = ConvolverNode(context, buffer: noise_buffer(context, 2, reverb_seconds, fade: 7.0))
+  mix.connect(context.destination)
+  mix.connect(reverb).connect(GainNode(context, gain: reverb_share)).connect(context.destination)
+  Synth { context, noise: noise_buffer(context, 1, noise_seconds), mix }
 }
 
 fn noise_buffer(
@@ -40,10 +40,10 @@ fn noise_buffer(
   buffer
 }
 
-// A new way into the chamber. Closing it silences all that is played through it.
+// A new way into the mix. Closing it silences all that is played through it.
 pub fn Synth.open_valve(self) -> GainNode {
   valve = GainNode(@context)
-  valve.connect(@chamber)
+  valve.connect(@mix)
   valve
 }
 

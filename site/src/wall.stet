@@ -1,12 +1,8 @@
 // The inscription. Each bird stands for a word and a pitch. As it is carved, the wall is a lament.
 // The words and the tunes were written from the other end, where they make a morning song.
-import ./birds { Bird, Facing, Glyph, Pitch, Row }
+import ./birds { Bird, Glyph, Pitch, Row }
 
 pub data Line { row: Row, as_carved: Text, turned: Text }
-
-pub fn Line.reading(self, facing: Facing) -> Str {
-  if facing == :left { @as_carved } else { @turned }
-}
 
 // The word for each bird, from left to right.
 pub fn Line.words(self) -> List<Text> { words_in(@as_carved) }
