@@ -15,12 +15,3 @@ button[aria-disabled="true"] { border-style: dashed; opacity: 0.5 }
 button:not([aria-disabled="true"]):hover { border-color: var(--gold) }
 button.passed { border-color: var(--gold); background: var(--gold); color: var(--soot) }
 button[aria-current] { box-shadow: 0 0 0 2px var(--night), 0 0 0 4px var(--chalk) }
-
-@media (width < 68rem) {
-  nav { order: 1; width: 100% }
-}
-
-@media (height < 38rem) and (orientation: landscape) {
-  nav { flex-wrap: nowrap; order: 0; gap: 0.35rem; width: auto; min-width: 0 }
-  button { flex-shrink: 1; min-width: 0 }
-}

@@ -49,6 +49,7 @@ pub view TouchArea(children: view(), ...div) {
 
   <div
     role="presentation"
+    class="touch-area"
     class.playing={game.is_playing}
     on.click={on_click(event)}
     on.pointerdown={on_pointer_down(event)}

@@ -71,9 +71,27 @@ test "every lesson is in sight as it opens, plays and pauses, even after a scrol
   }
 }
 
-// The game has least room where the styles change, so these include both sides of each such size.
-const widths = [320, 375, 568, 639, 640, 960, 1087, 1088, 1920]
-const heights = [320, 490, 550, 607, 608, 703, 704, 800, 1080]
+const screen_styles: [u8] = embed "../screens.css"
+
+// The game has least room where the styles change. So this gives the pixels on both sides of each
+// size that they name, as in "(width < 40rem)".
+fn around_each_change(dimension: Str) -> List<Int> {
+  var sizes = List<Int>()
+  for condition in screen_styles.utf8_lossy().split_text("({dimension} ").list()[1..] {
+    rems = condition.cut_text("rem)").0.cut(' ').1?.to_int() else panic("a size is in whole rems")
+    sizes += [16 * rems - 1, 16 * rems].filter(size => not sizes.has(size))
+  }
+
+  sizes.sorted()
+}
+
+const widths = [320, 375, 568, 960, 1920] + around_each_change("width")
+const heights = [320, 490, 550, 1080] + around_each_change("height")
+
+test "the styles change at the sizes that screens.css lists" {
+  expect around_each_change("width") == [639, 640, 1087, 1088]
+  expect around_each_change("height") == [607, 608, 703, 704, 799, 800]
+}
 
 fn expect_in_sight_on_every_screen(tab: BrowserTab, stage: Str) {
   for width in widths {

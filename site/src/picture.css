@@ -127,18 +127,3 @@ text { fill: var(--soot); font-family: var(--font-heading); text-anchor: middle 
 
 .poem li { display: grid; grid-template-columns: 1fr 1fr; gap: 2em; margin: 0 }
 .poem span { color: var(--cut); font-style: italic; text-align: right }
-
-@media (width < 40rem) {
-  .wall::after { opacity: 0.4 }
-  .poem { padding-inline: 0.5rem; font-size: clamp(0.7rem, min(1.8dvh, 3.6vw), 0.9rem); line-height: 1.1 }
-  .poem li { gap: 1em }
-
-  /* These pixels are the picture's. 3% of its span is over 11 real ones on a phone that is 390 wide. */
-  .word { font-size: max(29px, 0.03 * var(--span)); translate: var(--lean) 0.2em }
-}
-
-@media (height < 38rem) and (orientation: landscape) {
-  .wall { max-height: none }
-  .word { font-size: 26px }
-  .poem { font-size: min(1rem, 4dvh); line-height: 1.1 }
-}

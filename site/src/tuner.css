@@ -1,0 +1,1 @@
+#tuner { touch-action: manipulation }
