@@ -1,19 +1,21 @@
 // Whole lessons, from the first press to the ending.
 import test_tabs { css, wait }
 import ./player {
-  FakeNarrator, FakeSpeaker, begin, cues, detail, every_line, heading, learn, open_game, play,
+  FakeNarrator, FakeSpeaker, begin, cues, detail, every_line, heading, lamps_lit, learn, open_game,
+  play,
 }
 import ./rhythms { backward, line_2, line_3, line_4, line_5, line_6, line_7, line_8, rhythm_of }
 
 with test_tabs, Speaker = FakeSpeaker {}, Narrator = FakeNarrator {}
 
+// README.md gives these steps as its example.
 test "the first line is learned, turned and revealed with the space bar alone" {
   tab = open_game()
   tab.press("space")
   expect heading(tab) == "Line 1"
   tab.press("space")
   play(tab, "O-xx")
-  expect detail(tab) == "Clean. 2 more, and the birds will turn."
+  expect detail(tab) == "Clean. 2 more, and the birds will turn." and lamps_lit(tab) == 1
   play(tab, "O-xx")
   play(tab, "O-xx")
   expect heading(tab) == "The birds turn round"
